@@ -1,0 +1,24 @@
+import keys
+import server/scenarios { anonymous }
+import ./scenes { add_stall, office, with_server }
+
+with scenarios, Keys, keys.KeyChecks = scenes.fake_keys()
+
+test "only the office hands out tokens, and a new token ends the last one" {
+  with_server(() => {
+    ann = add_stall("ann").keeper
+    expect anonymous().post("/accounts/2/token", "").status() == 401
+    expect ann.post("/accounts/2/token", "").status() == 403
+    expect office().post("/accounts/2/token", "").status() == 201
+    expect ann.post("/accounts/2/token", "").status() == 401
+  })
+}
+
+test "a stall's account names a real stall, and no other account names one" {
+  with_server(() => {
+    _ = add_stall("ann")
+    expect office().post("/accounts", `{"name":"bo","role":"stall"}`).status() == 400
+    expect office().post("/accounts", `{"name":"bo","role":"stall","stall_id":9}`).status() == 404
+    expect office().post("/accounts", `{"name":"bo","role":"carrier","stall_id":1}`).status() == 400
+  })
+}

@@ -1,0 +1,39 @@
+// Steps that the tests of the routes share. They run the real server beside an empty database, on a
+// simulated network, with a clock that starts on Monday 2027-03-01 at 09:00 UTC.
+import json
+import keys { FakeKeys }
+import server/db { Schema }
+import server/scenarios { TestClient, as_user }
+import server/test_db
+import ./database
+import ./main
+
+const admin_token: Str = "the admin's token for tests"
+
+// The test database accepts any client, so its password is empty.
+pub fn fake_keys() -> FakeKeys {
+  FakeKeys.with_keys([("DATABASE_URL", "".bytes), ("ADMIN_TOKEN", admin_token.bytes)])
+}
+
+pub fn with_server(scene: fn()) { test_db.run(main.main, database.Migrations.steps, scene) }
+
+fn with_token(name: Str, token: Str) -> TestClient {
+  as_user(name).with_header("authorization", "Bearer {token}")
+}
+
+pub fn office() -> TestClient { with_token("admin", admin_token) }
+
+pub fn add_account(name: Str, role: Str, stall_id: Int? = none) -> TestClient {
+  body = json.object().put("name", name).put("role", role).put("stall_id", stall_id).finish()
+  id = office().post("/accounts", body).int_at("id")
+  with_token(name, office().post("/accounts/{id}/token", "").text_at("token"))
+}
+
+pub data TestStall { id: Int, keeper: TestClient }
+
+// Adds a stall that pays 1.50 for a cup, and an account for its keeper.
+pub fn add_stall(name: Str, storage: Int = 500) -> TestStall {
+  body = json.object().put("name", name).put("price", 1.5).put("storage", storage).finish()
+  id = office().post("/stalls", body).int_at("id")
+  TestStall { id, keeper: add_account(name, "stall", id) }
+}

@@ -1,0 +1,10 @@
+// Counts of cups and amounts of money. The limits are far above any stall's needs, and keep sums
+// and products in range.
+
+// The cups in one order, or in one stall's store.
+pub type Cups = Int where 0 <= it <= 1_000_000
+
+pub type Money = Decimal(2)
+
+// The price of one cup.
+pub type Price = Money where 0 <= it <= 10_000
