@@ -57,11 +57,20 @@ pub User<A: Audience> is verbs.Caller<Text> {
   }
 }
 
+// The office runs the cooperative, and can also do what any other role can.
+pub type Office = User<OfficeRoles>
 pub type OfficeRoles {}
 pub OfficeRoles is Audience { roles = [:office] }
 
-// Someone who runs the cooperative. The office can also do what any other role can.
-pub type Office = User<OfficeRoles>
+// May say what a stall wants.
+pub type Orderer = User<OrdererRoles>
+pub type OrdererRoles {}
+pub OrdererRoles is Audience { roles = [:stall, :office] }
+
+// May see a stall's terms, orders and bills.
+pub type Reader = User<ReaderRoles>
+pub type ReaderRoles {}
+pub ReaderRoles is Audience { roles = [:stall, :bookkeeper, :office] }
 
 // ## Tables
 

@@ -11,7 +11,7 @@ import ./access { Office, Role }
 import ./stalls { Name }
 
 pub fn add_routes(edit router: http.Router<Text>) {
-  router.change("POST /accounts", add_account)
+  router.change("POST /accounts", create_account)
 
   // A token is never stored, so a retry can't be sent the same one. It gets a new one.
   router.change("POST /accounts/:id/token", replace_token, key: :ignored)
@@ -20,7 +20,7 @@ pub fn add_routes(edit router: http.Router<Text>) {
 data NewAccount is Json { name: Name, role: Role, stall_id: Int? }
 data Added is Json, Row { id: Int }
 
-fn add_account(office: Office, edit tx: Tx, new: NewAccount) -> Created<Added> {
+fn create_account(office: Office, edit tx: Tx, new: NewAccount) -> Created<Added> {
   error.check(
     (new.role == :stall) == (new.stall_id is not none),
     "A stall's account needs a stall_id, and no other account has one.",

@@ -2,7 +2,7 @@ import keys
 import server/scenarios { anonymous }
 import ./scenes { add_stall, office, with_server }
 
-with scenarios, Keys, keys.KeyChecks = scenes.fake_keys()
+with scenarios, keys.Keys, keys.KeyChecks = scenes.fake_keys()
 
 test "only the office hands out tokens, and a new token ends the last one" {
   with_server(() => {

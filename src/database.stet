@@ -36,5 +36,18 @@ pub Migrations is db.Schema {
         insert into account (name, role) values ('admin', 'office')
         """,
     ),
+    db.step(
+      "add_pattern",
+      """
+        alter table stall
+          add monday bigint not null default 0 check (monday >= 0),
+          add tuesday bigint not null default 0 check (tuesday >= 0),
+          add wednesday bigint not null default 0 check (wednesday >= 0),
+          add thursday bigint not null default 0 check (thursday >= 0),
+          add friday bigint not null default 0 check (friday >= 0),
+          add saturday bigint not null default 0 check (saturday >= 0),
+          add sunday bigint not null default 0 check (sunday >= 0)
+        """,
+    ),
   ]
 }

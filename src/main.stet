@@ -11,11 +11,13 @@ import server/http
 import ./access
 import ./accounts
 import ./database
+import ./orders
 import ./stalls
 
 fn add_routes(edit router: http.Router<Text>) {
   accounts.add_routes(edit router)
   stalls.add_routes(edit router)
+  orders.add_routes(edit router)
   router.health("/healthz", () => true)
 }
 

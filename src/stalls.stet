@@ -2,15 +2,25 @@
 import error
 import json { Json }
 import sql { Row }
-import server/db { Tx }
+import server/db { Page, Tx }
 import server/http { Created }
+import server/owned
 import server/row
 import server/row_ids { Id }
 import server/verbs { Verbs }
-import ./access { Office, Stalls, User }
+import ./access { Office, Orderer, Reader, Stalls, User }
 import ./units { Cups, Price }
 
-pub fn add_routes(edit router: http.Router<Text>) { router.change("POST /stalls", add_stall) }
+pub fn add_routes(edit router: http.Router<Text>) {
+  router.change("POST /stalls", create_stall)
+  router.query("GET /stalls", list_stalls)
+  router.query("GET /stalls/:id", show_stall)
+  router.change("PUT /stalls/:id/price", set_price)
+  router.change("PUT /stalls/:id/storage", set_storage)
+}
+
+// Reads a list's `after` and `limit` from the query string.
+pub type Paging = owned.Wanted<500>
 
 pub type Name = Text where 1 <= it.char_count() <= 100
 
@@ -23,9 +33,27 @@ pub fn find<A>(edit tx: Tx, user: User<A>, id: Int) -> Stall {
 
 data NewStall is Json { name: Name, price: Price, storage: Cups }
 
-fn add_stall(office: Office, edit tx: Tx, new: NewStall) -> Created<Stall> {
+fn create_stall(office: Office, edit tx: Tx, new: NewStall) -> Created<Stall> {
   Created(row.required(tx.execute_one<Stall>("""
     insert into {access.stalls(office)} (name, price, storage)
     values ({new.name}, {new.price}, {new.storage}) returning *
     """)))
+}
+
+fn list_stalls(user: Reader, edit tx: Tx, paging: Paging) -> Page<Stall> {
+  tx.page<Stall>(access.stalls(user), "id", paging.page())
+}
+
+fn show_stall(user: Reader, edit tx: Tx, id: Int) -> Stall { find(edit tx, user, id) }
+
+data NewPrice is Json { price: Price }
+
+fn set_price(office: Office, edit tx: Tx, id: Int, new: NewPrice) {
+  tx.must_change("update {access.stalls(office)} set price = {new.price} where id = {id}")
+}
+
+data NewStorage is Json { storage: Cups }
+
+fn set_storage(user: Orderer, edit tx: Tx, id: Int, new: NewStorage) {
+  tx.must_change("update {access.stalls(user)} set storage = {new.storage} where id = {id}")
 }

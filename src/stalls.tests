@@ -1,8 +1,8 @@
 import keys
 import server/scenarios
-import ./scenes { office, with_server }
+import ./scenes { add_account, add_stall, office, with_server }
 
-with scenarios, Keys, keys.KeyChecks = scenes.fake_keys()
+with scenarios, keys.Keys, keys.KeyChecks = scenes.fake_keys()
 
 test "the office adds a stall, at an exact price" {
   with_server(() => {
@@ -17,5 +17,26 @@ test "the office adds a stall, at an exact price" {
     ] {
       expect office().post("/stalls", body).status() == 400
     }
+  })
+}
+
+test "a stall says what it can store, and only the office sets its price" {
+  with_server(() => {
+    ann = add_stall("ann").keeper
+    expect ann.put("/stalls/1/storage", `{"storage":120}`).status() == 204
+    expect ann.put("/stalls/1/price", `{"price":0}`).status() == 403
+    expect office().put("/stalls/1/price", `{"price":2.25}`).status() == 204
+    expect ann.get("/stalls/1").body == `{"id":1,"name":"ann","price":2.25,"storage":120}`
+  })
+}
+
+test "a stall sees and changes only itself" {
+  with_server(() => {
+    (ann, bo) = (add_stall("ann"), add_stall("bo"))
+    expect bo.keeper.get("/stalls/{ann.id}").status() == 404
+    expect bo.keeper.put("/stalls/{ann.id}/storage", `{"storage":1}`).status() == 404
+    expect bo.keeper.get("/stalls").int_at("items.size") == 1
+    expect add_account("bea", "bookkeeper").get("/stalls").int_at("items.size") == 2
+    expect add_account("cal", "carrier").get("/stalls").status() == 403
   })
 }

@@ -4,6 +4,9 @@
 // The cups in one order, or in one stall's store.
 pub type Cups = Int where 0 <= it <= 1_000_000
 
+// The cups in one stall's order line or delivery, which may have a festival extra in it.
+pub type DayCups = Int where 0 <= it <= 2_000_000
+
 pub type Money = Decimal(2)
 
 // The price of one cup.
