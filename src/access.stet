@@ -96,3 +96,12 @@ pub fn stalls<A>(user: User<A>) -> sql.Writable<Stalls, sql.Everyone> {
   own = user.stall_id else return Stalls.rows()
   Stalls.rows().restrict_to("id = {own}")
 }
+
+// Changes and festival extras, each for one date.
+pub type Adjustments {}
+Adjustments is tables.Shared { name = "adjustment" }
+
+pub fn adjustments<A>(user: User<A>) -> sql.Writable<Adjustments, sql.Everyone> {
+  own = user.stall_id else return Adjustments.rows()
+  Adjustments.rows().restrict_to("stall_id = {own}")
+}

@@ -49,5 +49,16 @@ pub Migrations is db.Schema {
           add sunday bigint not null default 0 check (sunday >= 0)
         """,
     ),
+    db.step(
+      "create_adjustment",
+      """
+        create table adjustment (
+          stall_id bigint not null references stall,
+          kind text not null check (kind in ('change', 'extra')),
+          date date not null,
+          cups bigint not null check (cups >= 0),
+          primary key (stall_id, kind, date))
+        """,
+    ),
   ]
 }

@@ -5,6 +5,8 @@ import cores
 import keys
 import settings
 import system
+import tzdata
+import zone { Zone }
 import server/config
 import server/db { Db, Tx }
 import server/http
@@ -31,6 +33,9 @@ fn main() {
     fail config.invalid("ADMIN_TOKEN", "it's under 16 bytes, so it could be guessed")
   }
 
+  time_zone = settings.parsed("TIME_ZONE", tzdata.load, "a time zone, such as Asia/Kolkata")
+    else Zone.new_utc()
+
   http_config = http.Config { max_body: 65_536 }
 
   // Check the settings first, since a migration can't be undone.
@@ -45,7 +50,7 @@ fn main() {
   // connections. Each has its own copy of anything that's created inside this call
   // (`stet doc SERVICE.cores`).
   cores.each(config.core_count(port), _ => {
-    with Db = opened {
+    with Db = opened, settings.Given = settings.give(time_zone) {
       http.serve(
         host,
         port,

@@ -17,3 +17,38 @@ test "a new pattern replaces the whole of the last one" {
     expect ann.get("/stalls/1/pattern").int_at("monday") == 0
   })
 }
+
+test "changes and extras are kept apart, by date, and leave the pattern alone" {
+  with_server(() => {
+    ann = add_stall("ann").keeper
+    _ = ann.put("/stalls/1/pattern", `{"tuesday":100}`)
+    pattern = ann.get("/stalls/1/pattern").body
+    expect ann.put("/stalls/1/changes/2027-03-02", `{"cups":60}`).status() == 204
+    expect ann.put("/stalls/1/changes/2027-03-02", `{"cups":70}`).status() == 204
+    expect ann.put("/stalls/1/extras/2027-03-02", `{"cups":5}`).status() == 204
+    expect ann.get("/stalls/1/changes").json_at("items") == `[{"date":"2027-03-02","cups":70}]`
+    expect ann.get("/stalls/1/pattern").body == pattern
+
+    expect ann.delete("/stalls/1/changes/2027-03-02").status() == 204
+    expect ann.delete("/stalls/1/changes/2027-03-02").status() == 404
+    expect ann.get("/stalls/1/changes").json_at("items") == "[]"
+    expect ann.get("/stalls/1/extras").json_at("items") == `[{"date":"2027-03-02","cups":5}]`
+  })
+}
+
+test "a change is for today or the next five years" {
+  with_server(() => {
+    ann = add_stall("ann").keeper
+    expect ann.put("/stalls/1/changes/2027-03-01", `{"cups":1}`).status() == 204
+    expect ann.put("/stalls/1/changes/2032-03-01", `{"cups":1}`).status() == 204
+    expect ann.put("/stalls/1/changes/2027-02-28", `{"cups":1}`).text_at("code") == "date_passed"
+    expect ann.put("/stalls/1/changes/9999-12-31", `{"cups":1}`).text_at("code") == "date_too_far"
+  })
+}
+
+test "today is the cooperative's own" {
+  // It's still 23:00 on Sunday there.
+  scenes.with_server_in("Pacific/Honolulu", () => {
+    expect add_stall("ann").keeper.put("/stalls/1/extras/2027-02-28", `{"cups":1}`).status() == 204
+  })
+}

@@ -15,7 +15,11 @@ pub fn fake_keys() -> FakeKeys {
   FakeKeys.with_keys([("DATABASE_URL", "".bytes), ("ADMIN_TOKEN", admin_token.bytes)])
 }
 
-pub fn with_server(scene: fn()) { test_db.run(main.main, database.Migrations.steps, scene) }
+pub fn with_server(scene: fn()) { with_server_in("UTC", scene) }
+
+pub fn with_server_in(time_zone: Str, scene: fn()) {
+  test_db.run(main.main, database.Migrations.steps, settings: ["TIME_ZONE={time_zone}"], scene)
+}
 
 fn with_token(name: Str, token: Str) -> TestClient {
   as_user(name).with_header("authorization", "Bearer {token}")
