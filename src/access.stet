@@ -105,3 +105,11 @@ pub fn adjustments<A>(user: User<A>) -> sql.Writable<Adjustments, sql.Everyone> 
   own = user.stall_id else return Adjustments.rows()
   Adjustments.rows().restrict_to("stall_id = {own}")
 }
+
+pub type Pauses {}
+Pauses is tables.Shared { name = "pause" }
+
+pub fn pauses<A>(user: User<A>) -> sql.Writable<Pauses, sql.Everyone> {
+  own = user.stall_id else return Pauses.rows()
+  Pauses.rows().restrict_to("stall_id = {own}")
+}

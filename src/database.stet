@@ -60,5 +60,15 @@ pub Migrations is db.Schema {
           primary key (stall_id, kind, date))
         """,
     ),
+    db.step(
+      "create_pause",
+      """
+        create table pause (
+          stall_id bigint not null references stall,
+          first_day date not null,
+          last_day date check (last_day >= first_day),
+          primary key (stall_id, first_day))
+        """,
+    ),
   ]
 }

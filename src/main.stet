@@ -14,12 +14,14 @@ import ./access
 import ./accounts
 import ./database
 import ./orders
+import ./pauses
 import ./stalls
 
 fn add_routes(edit router: http.Router<Text>) {
   accounts.add_routes(edit router)
   stalls.add_routes(edit router)
   orders.add_routes(edit router)
+  pauses.add_routes(edit router)
   router.health("/healthz", () => true)
 }
 

@@ -9,6 +9,7 @@ import server/verbs { Verbs }
 import ./access { Orderer, Reader }
 import ./calendar
 import ./demand { Pattern }
+import ./pauses
 import ./stalls { Paging }
 import ./units { Cups }
 
@@ -90,6 +91,13 @@ fn list_adjustments(
 fn set_adjustment(edit tx: Tx, user: Orderer, id: Int, kind: Kind, date: Date, cups: Cups) {
   _ = stalls.find(edit tx, user, id)
   calendar.check_in_reach(date)
+
+  // The pause would win, and the stall would wait for cups that aren't coming.
+  if tx.one<Int>("select 1 from {pauses.covering(user, date)} where stall_id = {id} limit 1")
+      is not none {
+    fail error.conflict("The stall is paused on that date.", code: "paused")
+  }
+
   tx.execute("""
     insert into {access.adjustments(user)} (stall_id, kind, date, cups)
     values ({id}, {kind}, {date}, {cups})

@@ -3,7 +3,7 @@
 import json
 import keys { FakeKeys }
 import server/db { Schema }
-import server/scenarios { TestClient, as_user }
+import server/scenarios { TestClient, as_user, day, kill, start, wait }
 import server/test_db
 import ./database
 import ./main
@@ -19,6 +19,13 @@ pub fn with_server(scene: fn()) { with_server_in("UTC", scene) }
 
 pub fn with_server_in(time_zone: Str, scene: fn()) {
   test_db.run(main.main, database.Migrations.steps, settings: ["TIME_ZONE={time_zone}"], scene)
+}
+
+// Time passes quickest while the server is off.
+pub fn pass_days(count: Int) {
+  kill()
+  wait(day * count)
+  start([])
 }
 
 fn with_token(name: Str, token: Str) -> TestClient {
