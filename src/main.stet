@@ -13,6 +13,7 @@ import server/http
 import ./access
 import ./accounts
 import ./database
+import ./order_lines
 import ./orders
 import ./pauses
 import ./stalls
@@ -22,6 +23,7 @@ fn add_routes(edit router: http.Router<Text>) {
   stalls.add_routes(edit router)
   orders.add_routes(edit router)
   pauses.add_routes(edit router)
+  order_lines.add_routes(edit router)
   router.health("/healthz", () => true)
 }
 

@@ -48,3 +48,9 @@ pub fn add_stall(name: Str, storage: Int = 500) -> TestStall {
   id = office().post("/stalls", body).int_at("id")
   TestStall { id, keeper: add_account(name, "stall", id) }
 }
+
+// A pattern with the same cups on each day, as JSON.
+pub fn every_day(cups: Int) -> Text {
+  days = ["monday", "tuesday", "wednesday", "thursday", "friday", "saturday", "sunday"]
+  json.encode(Map.of(days, name => (Text(name), cups)))
+}

@@ -1,0 +1,56 @@
+// Turns the stalls' patterns, pauses, changes and extras into a date's order lines.
+import json { Json }
+import sql { Row }
+import time { Date }
+import server/db { Tx }
+import server/http
+import server/verbs { Verbs }
+import ./access { Reader, User }
+import ./calendar
+import ./demand { Exceptions, Pattern }
+import ./pauses
+import ./stalls { Stall }
+import ./units { DayCups }
+
+pub fn add_routes(edit router: http.Router<Text>) {
+  router.query("GET /order-lines/:date", show_order_lines)
+}
+
+data StandingOrder is Row { stall: Stall, pattern: Pattern, exceptions: Exceptions }
+pub data Order { stall: Stall, cups: DayCups }
+
+// Returns an order for each stall that wants cups on this date, oldest stall first.
+pub fn orders_on<A>(edit tx: Tx, user: User<A>, date: Date) -> List<Order> {
+  adjustments = access.adjustments(user).where("date = {date}")
+  standing_orders = tx.all<StandingOrder>("""
+    select stall.*,
+      exists (select 1 from {pauses.covering(user, date)} where pause.stall_id = stall.id) as is_paused,
+      change.cups as change,
+      coalesce(extra.cups, 0) as extra
+    from {access.stalls(user)}
+    left join {adjustments} change on change.stall_id = stall.id and change.kind = 'change'
+    left join {adjustments} extra on extra.stall_id = stall.id and extra.kind = 'extra'
+    order by stall.id
+    """)
+
+  standing_orders
+    .map(each => Order {
+      stall: each.stall,
+      cups: demand.cups_ordered(each.pattern, date, each.exceptions),
+    })
+    .filter(order => order.cups > 0)
+}
+
+data OrderLine is Json { stall_id: Int, stall: Text, cups: DayCups }
+data OrderLines is Json { date: Date, cups: Int, lines: List<OrderLine> }
+
+fn show_order_lines(user: Reader, edit tx: Tx, date: Date) -> OrderLines {
+  calendar.check_in_reach(date)
+  lines = orders_on(edit tx, user, date).map(order => OrderLine {
+    stall_id: order.stall.id.value,
+    stall: order.stall.name,
+    cups: order.cups,
+  })
+
+  OrderLines { date, cups: lines.sum(line => line.cups), lines }
+}
