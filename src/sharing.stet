@@ -1,0 +1,89 @@
+// Shares a day's cups among the stalls. The day's orders come first, then free replacements, and
+// then the other cups that are owed. Where one of those can't be met, it's shared in proportion.
+import json { Json }
+import sql { Row }
+import ./ledger { Owed }
+import ./units { Cups, DayCups }
+
+pub data Need { ordered: DayCups, storage: Cups, owed: Owed }
+
+// What a stall is sent: its share of the day's order, and makeup cups of each kind.
+pub data Load { share: DayCups, free_makeup: DayCups, chargeable_makeup: DayCups }
+pub Load is Json
+pub Load is Row
+
+pub fn Load.total(self) -> Int { @share + @free_makeup + @chargeable_makeup }
+
+// Returns a load for each need, in the same order.
+pub fn share_out(supply: Size, needs: [Need]) -> List<Load> {
+  claim result.size == needs.size
+  claim result.sum(load => load.total()) <= supply
+
+  // No stall is sent more than it ordered or is owed.
+  claim every i in 0..needs.size {
+    result[i].share <= needs[i].ordered
+      and result[i].free_makeup <= needs[i].owed.free
+      and result[i].chargeable_makeup <= needs[i].owed.chargeable
+  }
+
+  // Makeup cups never push a delivery beyond the stall's storage.
+  claim every i in 0..needs.size {
+    if result[i].total() > result[i].share { result[i].total() <= needs[i].storage }
+  }
+
+  // Orders get all that there is, up to what they ask, and each gets its proportion.
+  claim result.sum(load => load.share) == min(supply, needs.sum(need => need.ordered))
+  claim every i in 0..needs.size {
+    is_fair(result[i].share, needs[i].ordered, supply, needs.sum(need => need.ordered))
+  }
+
+  // Cups are only left over once each stall that ordered has all that it's owed or can store.
+  claim if result.sum(load => load.total()) < supply {
+    every i in 0..needs.size {
+      needs[i].ordered == 0
+        or result[i].total() >= needs[i].storage
+        or result[i].total() == needs[i].ordered + needs[i].owed.free + needs[i].owed.chargeable
+    }
+  }
+
+  shares = ration(supply, needs.map(need => need.ordered))
+  after_orders = supply - shares.sum()
+  free = ration(after_orders, needs.map(need => need.free_that_fits()))
+  chargeable = ration(after_orders - free.sum(), needs.map(need => need.chargeable_that_fits()))
+  List.filled_by(needs.size, i => Load {
+    share: shares[i],
+    free_makeup: free[i],
+    chargeable_makeup: chargeable[i],
+  })
+}
+
+// Makeup cups only go with an order, since the stall may be shut on any other day.
+fn Need.room(self) -> DayCups {
+  if @ordered == 0 { 0 } else { max(@storage - @ordered, 0) }
+}
+
+fn Need.free_that_fits(self) -> DayCups { min(@owed.free, @room()) }
+
+fn Need.chargeable_that_fits(self) -> DayCups { min(@owed.chargeable, @room() - @free_that_fits()) }
+
+// All that was wanted if there's enough, and otherwise less than one cup from the exact proportion.
+spec fn is_fair(given: Int, wanted: Int, supply: Int, all_wanted: Int) -> Bool {
+  if all_wanted <= supply { return given == wanted }
+  (given - 1) * all_wanted < supply * wanted < (given + 1) * all_wanted
+}
+
+// The library only apportions decimals.
+type WholeCups = Decimal(0)
+
+// The cups that don't divide evenly go to the largest remainders, and to the earlier of a tie.
+fn ration(supply: Size, wants: [DayCups]) -> List<DayCups> {
+  claim result.size == wants.size
+  claim result.sum() == min(supply, wants.sum())
+  claim every i in 0..wants.size { result[i] <= wants[i] }
+  claim every i in 0..wants.size { is_fair(result[i], wants[i], supply, wants.sum()) }
+
+  if wants.sum() <= supply { return wants }
+  shares = WholeCups(supply).split_by_weights(wants.map(want => Int(want)))
+    else panic("something is wanted")
+  shares.map(share => share.units)
+}
