@@ -1,9 +1,124 @@
-// Keeps count of what a stall is owed.
+// Keeps count of what a stall is charged for and what it's owed. Over all of a stall's deliveries:
+//
+//     cups ordered = cups charged + chargeable cups owed
+//     cups charged = sound cups   + free cups owed
+//
+// Each function here claims that it moves both sides of those by the same amount. Cups that are on
+// their way are taken to be sound until they're counted, so that a later round doesn't send them
+// too.
 import json { Json }
 import sql { Row }
+import ./sharing { Load }
+import ./units { DayCups }
 
 // The cups that a stall is still waiting for. The free ones replace cups that it has been billed
 // for. The chargeable ones were ordered and never billed, so they're billed when they arrive sound.
 pub data Owed { free: Size, chargeable: Size }
 pub Owed is Json
-pub Owed is Row { free as "owed_free"; chargeable as "owed_chargeable" }
+
+pub Owed is Row {
+  free as "owed_free"
+  chargeable as "owed_chargeable"
+}
+
+// What became of one order line. `sound` and `broken` are none until they've been counted, and
+// `billed` is none until the delivery is on a bill.
+pub data Delivery {
+  ordered: DayCups,
+  load: Load,
+  sound: DayCups? = none,
+  broken: DayCups? = none,
+  billed: DayCups? = none,
+}
+  where if billed is some(cups) {
+    sound is some(counted) and counted <= cups + load.free_makeup
+  }
+
+pub Delivery is Row
+
+fn Delivery.assumed_sound(self) -> Int { @sound else @load.total() }
+
+// The cups that the stall has been billed for, or would be billed for now.
+pub fn Delivery.charged(self) -> Int {
+  claim if @billed is some(cups) { result == cups }
+
+  // Only sound cups are charged for, and the first of those are the free replacements.
+  claim if @billed is none and @sound is some(cups) {
+    result >= 0 and result + min(cups, @load.free_makeup) == cups
+  }
+
+  @billed else max(@assumed_sound() - @load.free_makeup, 0)
+}
+
+// What the delivery adds to each kind of cups owed. It's negative where it makes cups up.
+spec fn adds_free(delivery: Delivery) -> Int { delivery.charged() - delivery.assumed_sound() }
+spec fn adds_chargeable(delivery: Delivery) -> Int { delivery.ordered - delivery.charged() }
+
+pub fn send(edit owed: Owed, ordered: DayCups, load: Load) -> Delivery {
+  require load.share <= ordered
+  require load.free_makeup <= owed.free and load.chargeable_makeup <= owed.chargeable
+  claim result == Delivery { ordered, load }
+  claim owed.free == old owed.free + adds_free(result)
+  claim owed.chargeable == old owed.chargeable + adds_chargeable(result)
+
+  owed.free -= load.free_makeup
+  owed.chargeable += ordered - load.share - load.chargeable_makeup
+  Delivery { ordered, load }
+}
+
+// Cups that are neither sound nor broken never arrived.
+pub data Count { sound: DayCups, broken: DayCups }
+pub Count is Json
+
+pub type Refusal = more_than_sent | more_than_billed | already_made_up
+
+// Records a delivery's count, in place of any earlier one.
+pub fn record(edit owed: Owed, edit delivery: Delivery, count: Count) {
+  claim if fails { owed == old owed and delivery == old delivery }
+  claim if succeeds {
+    delivery == Delivery { ..old delivery, sound: count.sound, broken: count.broken }
+      and count.sound + count.broken <= delivery.load.total()
+  }
+
+  claim owed.free - adds_free(delivery) == old owed.free - adds_free(old delivery)
+  claim owed.chargeable - adds_chargeable(delivery)
+    == old owed.chargeable - adds_chargeable(old delivery)
+
+  // Each cup that's lost is owed. If it was billed, it's owed free.
+  spec lost = (old delivery).assumed_sound() - count.sound
+  claim if succeeds {
+    owed.free + owed.chargeable == old owed.free + old owed.chargeable + lost
+  }
+
+  claim if succeeds and delivery.billed is not none { owed.free == old owed.free + lost }
+
+  // A free replacement that's lost is still owed free.
+  claim if succeeds and (old delivery).sound is none and delivery.billed is none {
+    owed.free == old owed.free + max(delivery.load.free_makeup - count.sound, 0)
+  }
+
+  // A first count, or a report of more breakage, is never refused if it fits what was sent.
+  claim if count.sound + count.broken <= delivery.load.total()
+      and count.sound <= (old delivery).assumed_sound() {
+    succeeds
+  }
+
+  if count.sound + count.broken > delivery.load.total() { fail Refusal.more_than_sent }
+
+  // A bill is final, so cups that turn up after it could never be charged for.
+  if delivery.billed is some(billed) and count.sound > billed + delivery.load.free_makeup {
+    fail Refusal.more_than_billed
+  }
+
+  counted = Delivery { ..delivery, sound: count.sound, broken: count.broken }
+  more_sound = counted.assumed_sound() - delivery.assumed_sound()
+  more_charged = counted.charged() - delivery.charged()
+  owed = owed.plus(more_charged - more_sound, -more_charged)
+  delivery = counted
+}
+
+// Fails if fewer cups would be owed than none, which means that a later round has sent them.
+fn Owed.plus(self, free: Int, chargeable: Int) -> Owed {
+  if @free + free < 0 or @chargeable + chargeable < 0 { fail Refusal.already_made_up }
+  Owed { free: @free + free, chargeable: @chargeable + chargeable }
+}
