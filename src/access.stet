@@ -113,3 +113,14 @@ pub fn pauses<A>(user: User<A>) -> sql.Writable<Pauses, sql.Everyone> {
   own = user.stall_id else return Pauses.rows()
   Pauses.rows().restrict_to("stall_id = {own}")
 }
+
+pub type Firings {}
+Firings is tables.Shared { name = "firing" }
+
+pub fn firings(_: Office) -> sql.Writable<Firings, sql.Everyone> { Firings.rows() }
+
+// It has one row.
+pub type Stock {}
+Stock is tables.Shared { name = "stock" }
+
+pub fn stock(_: Office) -> sql.Writable<Stock, sql.Everyone> { Stock.rows() }

@@ -70,5 +70,18 @@ pub Migrations is db.Schema {
           primary key (stall_id, first_day))
         """,
     ),
+    db.step(
+      "create_stock",
+      """
+        create table firing (
+          id bigserial primary key,
+          date date not null,
+          cups bigint not null check (cups >= 0));
+        create table stock (
+          is_only_row boolean primary key default true check (is_only_row),
+          cups bigint not null check (cups >= 0));
+        insert into stock (cups) values (0)
+        """,
+    ),
   ]
 }

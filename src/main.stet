@@ -17,6 +17,7 @@ import ./order_lines
 import ./orders
 import ./pauses
 import ./stalls
+import ./stock
 
 fn add_routes(edit router: http.Router<Text>) {
   accounts.add_routes(edit router)
@@ -24,6 +25,7 @@ fn add_routes(edit router: http.Router<Text>) {
   orders.add_routes(edit router)
   pauses.add_routes(edit router)
   order_lines.add_routes(edit router)
+  stock.add_routes(edit router)
   router.health("/healthz", () => true)
 }
 

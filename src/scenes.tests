@@ -3,7 +3,7 @@
 import json
 import keys { FakeKeys }
 import server/db { Schema }
-import server/scenarios { TestClient, as_user, day, kill, start, wait }
+import server/scenarios { Reply, TestClient, as_user, day, kill, start, wait }
 import server/test_db
 import ./database
 import ./main
@@ -53,4 +53,8 @@ pub fn add_stall(name: Str, storage: Int = 500) -> TestStall {
 pub fn every_day(cups: Int) -> Text {
   days = ["monday", "tuesday", "wednesday", "thursday", "friday", "saturday", "sunday"]
   json.encode(Map.of(days, name => (Text(name), cups)))
+}
+
+pub fn fire(cups: Int) -> Reply {
+  office().post("/firings", json.object().put("cups", cups).finish())
 }

@@ -7,6 +7,9 @@ pub type Cups = Int where 0 <= it <= 1_000_000
 // The cups in one stall's order line or delivery, which may have a festival extra in it.
 pub type DayCups = Int where 0 <= it <= 2_000_000
 
+// The cups in a firing, or in the cooperative's stock.
+pub type ManyCups = Int where 0 <= it <= 1_000_000_000_000
+
 pub type Money = Decimal(2)
 
 // The price of one cup.
