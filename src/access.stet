@@ -124,3 +124,23 @@ pub type Stock {}
 Stock is tables.Shared { name = "stock" }
 
 pub fn stock(_: Office) -> sql.Writable<Stock, sql.Everyone> { Stock.rows() }
+
+pub type Rounds {}
+Rounds is tables.Shared { name = "round" }
+
+pub fn rounds(_: Office) -> sql.Writable<Rounds, sql.Everyone> { Rounds.rows() }
+pub fn sent_dates<A>(_: User<A>) -> sql.Rows<Rounds> { Rounds.rows().read_only() }
+
+pub type Deliveries {}
+
+Deliveries is tables.Shared {
+  name = "delivery"
+  fixed = [
+    "date", "stall_id", "price", "storage", "ordered", "share", "free_makeup", "chargeable_makeup",
+  ]
+}
+
+pub fn deliveries<A>(user: User<A>) -> sql.Writable<Deliveries, sql.Everyone> {
+  own = user.stall_id else return Deliveries.rows()
+  Deliveries.rows().restrict_to("stall_id = {own}")
+}

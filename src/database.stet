@@ -83,5 +83,35 @@ pub Migrations is db.Schema {
         insert into stock (cups) values (0)
         """,
     ),
+    db.step(
+      "create_round",
+      """
+        alter table stall
+          add owed_free bigint not null default 0 check (owed_free >= 0),
+          add owed_chargeable bigint not null default 0 check (owed_chargeable >= 0);
+        create table round (date date primary key);
+        create table delivery (
+          date date not null references round,
+          stall_id bigint not null references stall,
+          price numeric(7, 2) not null,
+          storage bigint not null,
+          ordered bigint not null,
+          share bigint not null check (share between 0 and ordered),
+          free_makeup bigint not null check (free_makeup >= 0),
+          chargeable_makeup bigint not null check (chargeable_makeup >= 0),
+          sent bigint not null generated always as (share + free_makeup + chargeable_makeup) stored,
+          sound bigint check (sound >= 0),
+          broken bigint check (broken >= 0),
+          billed bigint check (billed >= 0),
+          awaits_count boolean not null generated always as
+            (sound is null and share + free_makeup + chargeable_makeup > 0) stored,
+          primary key (date, stall_id),
+          constraint makeup_fits_storage check (sent = share or sent <= storage),
+          constraint count_fits_load check
+            ((sound is null) = (broken is null) and sound + broken <= sent));
+        create index delivery_by_stall on delivery (stall_id, date);
+        create index delivery_awaiting_count on delivery (stall_id, date) where awaits_count
+        """,
+    ),
   ]
 }

@@ -15,7 +15,9 @@ import ./accounts
 import ./database
 import ./order_lines
 import ./orders
+import ./owed
 import ./pauses
+import ./rounds
 import ./stalls
 import ./stock
 
@@ -26,6 +28,8 @@ fn add_routes(edit router: http.Router<Text>) {
   pauses.add_routes(edit router)
   order_lines.add_routes(edit router)
   stock.add_routes(edit router)
+  rounds.add_routes(edit router)
+  owed.add_routes(edit router)
   router.health("/healthz", () => true)
 }
 

@@ -8,7 +8,9 @@ import server/verbs { Verbs }
 import ./access { Reader, User }
 import ./calendar
 import ./demand { Exceptions, Pattern }
+import ./ledger { Owed }
 import ./pauses
+import ./rounds
 import ./stalls { Stall }
 import ./units { DayCups }
 
@@ -16,8 +18,8 @@ pub fn add_routes(edit router: http.Router<Text>) {
   router.query("GET /order-lines/:date", show_order_lines)
 }
 
-data StandingOrder is Row { stall: Stall, pattern: Pattern, exceptions: Exceptions }
-pub data Order { stall: Stall, cups: DayCups }
+data StandingOrder is Row { stall: Stall, owed: Owed, pattern: Pattern, exceptions: Exceptions }
+pub data Order { stall: Stall, owed: Owed, cups: DayCups }
 
 // Returns an order for each stall that wants cups on this date, oldest stall first.
 pub fn orders_on<A>(edit tx: Tx, user: User<A>, date: Date) -> List<Order> {
@@ -36,21 +38,38 @@ pub fn orders_on<A>(edit tx: Tx, user: User<A>, date: Date) -> List<Order> {
   standing_orders
     .map(each => Order {
       stall: each.stall,
+      owed: each.owed,
       cups: demand.cups_ordered(each.pattern, date, each.exceptions),
     })
     .filter(order => order.cups > 0)
 }
 
-data OrderLine is Json { stall_id: Int, stall: Text, cups: DayCups }
+data OrderLine is Json, Row { stall_id: Int, stall: Text, cups: DayCups }
 data OrderLines is Json { date: Date, cups: Int, lines: List<OrderLine> }
 
 fn show_order_lines(user: Reader, edit tx: Tx, date: Date) -> OrderLines {
+  lines = if rounds.is_sent(edit tx, user, date) {
+    lines_as_sent(edit tx, user, date)
+  } else {
+    lines_so_far(edit tx, user, date)
+  }
+
+  OrderLines { date, cups: lines.sum(line => line.cups), lines }
+}
+
+fn lines_as_sent(edit tx: Tx, user: Reader, date: Date) -> List<OrderLine> {
+  tx.all<OrderLine>("""
+    select stall_id, stall.name as stall, ordered as cups
+    from {access.deliveries(user)} join {access.stalls(user)} on stall.id = stall_id
+    where date = {date} order by stall_id
+    """)
+}
+
+fn lines_so_far(edit tx: Tx, user: Reader, date: Date) -> List<OrderLine> {
   calendar.check_in_reach(date)
-  lines = orders_on(edit tx, user, date).map(order => OrderLine {
+  orders_on(edit tx, user, date).map(order => OrderLine {
     stall_id: order.stall.id.value,
     stall: order.stall.name,
     cups: order.cups,
   })
-
-  OrderLines { date, cups: lines.sum(line => line.cups), lines }
 }

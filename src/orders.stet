@@ -10,6 +10,7 @@ import ./access { Orderer, Reader }
 import ./calendar
 import ./demand { Pattern }
 import ./pauses
+import ./rounds
 import ./stalls { Paging }
 import ./units { Cups }
 
@@ -89,12 +90,10 @@ fn list_adjustments(
 }
 
 fn set_adjustment(edit tx: Tx, user: Orderer, id: Int, kind: Kind, date: Date, cups: Cups) {
-  _ = stalls.find(edit tx, user, id)
-  calendar.check_in_reach(date)
+  check_can_adjust(edit tx, user, id, date)
 
   // The pause would win, and the stall would wait for cups that aren't coming.
-  if tx.one<Int>("select 1 from {pauses.covering(user, date)} where stall_id = {id} limit 1")
-      is not none {
+  if pauses.is_paused(edit tx, user, id, date) {
     fail error.conflict("The stall is paused on that date.", code: "paused")
   }
 
@@ -106,9 +105,14 @@ fn set_adjustment(edit tx: Tx, user: Orderer, id: Int, kind: Kind, date: Date, c
 }
 
 fn remove_adjustment(edit tx: Tx, user: Orderer, id: Int, kind: Kind, date: Date) {
-  _ = stalls.find(edit tx, user, id)
-  calendar.check_in_reach(date)
+  check_can_adjust(edit tx, user, id, date)
   tx.must_change("""
     delete from {access.adjustments(user)} where stall_id = {id} and kind = {kind} and date = {date}
     """)
+}
+
+fn check_can_adjust(edit tx: Tx, user: Orderer, id: Int, date: Date) {
+  _ = stalls.find(edit tx, user, id)
+  calendar.check_in_reach(date)
+  if rounds.is_sent(edit tx, user, date) { fail rounds.already_sent() }
 }

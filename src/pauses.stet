@@ -8,6 +8,7 @@ import server/http
 import server/verbs { Verbs }
 import ./access { Orderer, Reader, User }
 import ./calendar
+import ./rounds
 import ./stalls { Paging }
 
 pub fn add_routes(edit router: http.Router<Text>) {
@@ -24,6 +25,10 @@ pub fn covering<A>(user: User<A>, date: Date) -> sql.Rows<access.Pauses> {
   access.pauses(user)
     .where("first_day <= {date} and (last_day is null or last_day >= {date})")
     .read_only()
+}
+
+pub fn is_paused<A>(edit tx: Tx, user: User<A>, id: Int, date: Date) -> Bool {
+  tx.one<Int>("select 1 from {covering(user, date)} where stall_id = {id} limit 1") is not none
 }
 
 fn list_pauses(user: Reader, edit tx: Tx, id: Int, paging: Paging) -> Page<Pause> {
@@ -52,6 +57,13 @@ fn set_pause(user: Orderer, edit tx: Tx, id: Int, first_day: Date, end: PauseEnd
     insert into {pauses} (stall_id, first_day, last_day) values ({id}, {first_day}, {end.last_day})
     on conflict (stall_id, first_day) do update set last_day = excluded.last_day
     """)
+
+  // It's too late to stop a delivery that has left. Failing undoes the insert.
+  today = calendar.today()
+  has_left = tx.one<Int>(
+    "select 1 from {access.deliveries(user)} where stall_id = {id} and date = {today}"
+  ) is not none
+  if has_left and is_paused(edit tx, user, id, today) { fail rounds.already_sent() }
 }
 
 fn remove_pause(user: Orderer, edit tx: Tx, id: Int, first_day: Date) {

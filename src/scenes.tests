@@ -2,6 +2,7 @@
 // simulated network, with a clock that starts on Monday 2027-03-01 at 09:00 UTC.
 import json
 import keys { FakeKeys }
+import time
 import server/db { Schema }
 import server/scenarios { Reply, TestClient, as_user, day, kill, start, wait }
 import server/test_db
@@ -57,4 +58,22 @@ pub fn every_day(cups: Int) -> Text {
 
 pub fn fire(cups: Int) -> Reply {
   office().post("/firings", json.object().put("cups", cups).finish())
+}
+
+pub fn add_daily_stall(name: Str, cups: Int, storage: Int = 500) -> TestStall {
+  stall = add_stall(name, storage)
+  expect stall.keeper.put("/stalls/{stall.id}/pattern", every_day(cups)).status() == 204
+  stall
+}
+
+pub fn today() -> time.Date { time.date(Clock.now()) }
+
+pub fn send_today() -> Reply {
+  office().post("/rounds", json.object().put("date", today()).finish())
+}
+
+// The free and the chargeable cups that a stall is told it's owed.
+pub fn owed_to(stall: TestStall) -> (Int, Int) {
+  owed = stall.keeper.get("/owed")
+  (owed.int_at("items.0.free"), owed.int_at("items.0.chargeable"))
 }

@@ -1,0 +1,77 @@
+import keys
+import tasks
+import server/scenarios
+import ./scenes { add_daily_stall, fire, office, owed_to, pass_days, send_today, with_server }
+
+with scenarios, keys.Keys, keys.KeyChecks = scenes.fake_keys()
+
+test "a short firing is shared, and later rounds make it up as storage allows" {
+  with_server(() => {
+    (ann, bo) = (add_daily_stall("ann", 100, storage: 130), add_daily_stall("bo", 200))
+    _ = fire(150)
+    expect send_today().body
+      == `{"date":"2027-03-01","stalls":2,"ordered":300,"sent":150,"left_in_stock":0}`
+    expect owed_to(ann) == (0, 50) and owed_to(bo) == (0, 100)
+
+    pass_days(1)
+    _ = fire(1000)
+    expect send_today().int_at("sent") == 430
+    expect office().get("/owed").json_at("items.0")
+      == `{"stall_id":1,"stall":"ann","free":0,"chargeable":20,"on_the_way":30}`
+    expect owed_to(bo) == (0, 0)
+
+    pass_days(1)
+    expect send_today().int_at("left_in_stock") == 250
+    expect owed_to(ann) == (0, 0)
+  })
+}
+
+test "the office can hold cups back for the next days" {
+  with_server(() => {
+    _ = add_daily_stall("ann", 100)
+    _ = fire(120)
+    expect office().post("/rounds", `{"date":"2027-03-01","at_most":60}`).int_at("sent") == 60
+    pass_days(1)
+    expect office().post("/rounds", `{"date":"2027-03-02","at_most":99}`).int_at("sent") == 60
+  })
+}
+
+test "a round is sent once, and on its own date" {
+  with_server(() => {
+    _ = add_daily_stall("ann", 100)
+    _ = fire(1000)
+    expect office().post("/rounds", `{"date":"2027-02-28"}`).text_at("code") == "not_today"
+    expect office().post("/rounds", `{"date":"2027-03-02"}`).text_at("code") == "not_today"
+    expect tasks.map_index(3, _ => send_today().status()).sorted() == [201, 409, 409]
+    expect office().get("/stock").int_at("cups") == 900
+  })
+}
+
+test "a sent round keeps its order lines, and refuses what comes too late for it" {
+  with_server(() => {
+    ann = add_daily_stall("ann", 100).keeper
+    _ = ann.put("/stalls/1/changes/2027-03-01", `{"cups":70}`)
+    _ = send_today()
+    expect ann.put("/stalls/1/changes/2027-03-01", `{"cups":1}`).text_at("code") == "round_sent"
+    expect ann.put("/stalls/1/extras/2027-03-01", `{"cups":1}`).text_at("code") == "round_sent"
+    expect ann.delete("/stalls/1/changes/2027-03-01").text_at("code") == "round_sent"
+    expect ann.put("/stalls/1/pauses/2027-03-01", `{}`).text_at("code") == "round_sent"
+    expect ann.put("/stalls/1/pauses/2027-03-02", `{}`).status() == 204
+
+    pass_days(1)
+    expect ann.get("/order-lines/2027-03-01").json_at("lines")
+      == `[{"stall_id":1,"stall":"ann","cups":70}]`
+  })
+}
+
+test "a last-minute change either makes the round or is refused" {
+  with_server(() => {
+    ann = add_daily_stall("ann", 100).keeper
+    replies = simulate(only: [], () => tasks.map_index(2, i => {
+      if i == 0 { send_today() } else { ann.put("/stalls/1/changes/2027-03-01", `{"cups":70}`) }
+    }))
+
+    outcome = (replies[1].status(), replies[0].int_at("ordered"))
+    expect outcome == (204, 70) or outcome == (409, 100)
+  })
+}
