@@ -72,6 +72,15 @@ pub type Reader = User<ReaderRoles>
 pub type ReaderRoles {}
 pub ReaderRoles is Audience { roles = [:stall, :bookkeeper, :office] }
 
+// May count what arrived at any stall.
+pub type Carrier = User<CarrierRoles>
+pub type CarrierRoles {}
+pub CarrierRoles is Audience { roles = [:carrier, :office] }
+
+pub type AnyRole = User<AllRoles>
+pub type AllRoles {}
+pub AllRoles is Audience { roles = Role.all }
+
 // ## Tables
 
 pub type Accounts {}

@@ -113,5 +113,6 @@ pub Migrations is db.Schema {
         create index delivery_awaiting_count on delivery (stall_id, date) where awaits_count
         """,
     ),
+    db.step("add_counted_by", "alter table delivery add counted_by bigint references account"),
   ]
 }

@@ -13,6 +13,7 @@ import server/http
 import ./access
 import ./accounts
 import ./database
+import ./deliveries
 import ./order_lines
 import ./orders
 import ./owed
@@ -29,6 +30,7 @@ fn add_routes(edit router: http.Router<Text>) {
   order_lines.add_routes(edit router)
   stock.add_routes(edit router)
   rounds.add_routes(edit router)
+  deliveries.add_routes(edit router)
   owed.add_routes(edit router)
   router.health("/healthz", () => true)
 }

@@ -3,12 +3,17 @@ import json { Json }
 import sql { Row }
 import server/db { Page, Tx }
 import server/http
+import server/row
 import server/verbs { Verbs }
 import ./access { Reader, User }
 import ./ledger { Owed }
 import ./stalls { Paging }
 
 pub fn add_routes(edit router: http.Router<Text>) { router.query("GET /owed", list_owed) }
+
+pub fn load<A>(edit tx: Tx, user: User<A>, stall_id: Int) -> Owed {
+  row.required(tx.one<Owed>("select * from {access.stalls(user)} where id = {stall_id}"))
+}
 
 pub fn save<A>(edit tx: Tx, user: User<A>, stall_id: Int, owed: Owed) {
   tx.must_change("""

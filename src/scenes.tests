@@ -77,3 +77,10 @@ pub fn owed_to(stall: TestStall) -> (Int, Int) {
   owed = stall.keeper.get("/owed")
   (owed.int_at("items.0.free"), owed.int_at("items.0.chargeable"))
 }
+
+pub fn march(day_of_month: Int) -> Text { "2027-03-{day_of_month.zero_pad(2)}" }
+
+pub fn count_cups(day_of_march: Int, stall: TestStall, sound: Int, broken: Int) -> Reply {
+  body = json.object().put("sound", sound).put("broken", broken).finish()
+  office().put("/deliveries/{march(day_of_march)}/{stall.id}/count", body)
+}
