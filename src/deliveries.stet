@@ -69,6 +69,7 @@ pub fn refused(refusal: Refusal) -> error.Error {
     :more_than_sent => error.conflict("That's more cups than were sent.", code: "more_than_sent")
     :more_than_billed =>
       error.conflict("That's more sound cups than were billed.", code: "more_than_billed")
+    :already_counted => error.conflict("A delivery has been counted.", code: "already_counted")
     :already_made_up =>
       error.conflict("A round has already made up those cups.", code: "already_made_up")
   }

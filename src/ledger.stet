@@ -70,7 +70,7 @@ pub fn send(edit owed: Owed, ordered: DayCups, load: Load) -> Delivery {
 pub data Count { sound: DayCups, broken: DayCups }
 pub Count is Json
 
-pub type Refusal = more_than_sent | more_than_billed | already_made_up
+pub type Refusal = more_than_sent | more_than_billed | already_made_up | already_counted
 
 // Records a delivery's count, in place of any earlier one.
 pub fn record(edit owed: Owed, edit delivery: Delivery, count: Count) {
@@ -115,6 +115,20 @@ pub fn record(edit owed: Owed, edit delivery: Delivery, count: Count) {
   more_charged = counted.charged() - delivery.charged()
   owed = owed.plus(more_charged - more_sound, -more_charged)
   delivery = counted
+}
+
+// Undoes `send`.
+pub fn recall(edit owed: Owed, delivery: Delivery) {
+  claim if fails { owed == old owed }
+  claim if succeeds {
+    delivery.sound is none
+      and owed.free == old owed.free - adds_free(delivery)
+      and owed.chargeable == old owed.chargeable - adds_chargeable(delivery)
+  }
+
+  if delivery.sound is not none { fail Refusal.already_counted }
+  load = delivery.load
+  owed = owed.plus(load.free_makeup, load.share + load.chargeable_makeup - delivery.ordered)
 }
 
 // Fails if fewer cups would be owed than none, which means that a later round has sent them.

@@ -9,14 +9,18 @@ import server/http { Created }
 import server/verbs { Verbs }
 import ./access { Office, User }
 import ./calendar
-import ./ledger { Delivery }
+import ./deliveries
+import ./ledger { Delivery, Owed }
 import ./order_lines
 import ./owed
 import ./sharing { Need }
 import ./stock
 import ./units { Cups, ManyCups, Price }
 
-pub fn add_routes(edit router: http.Router<Text>) { router.change("POST /rounds", send_round) }
+pub fn add_routes(edit router: http.Router<Text>) {
+  router.change("POST /rounds", send_round)
+  router.change("DELETE /rounds/:date", recall_round)
+}
 
 pub fn is_sent<A>(edit tx: Tx, user: User<A>, date: Date) -> Bool {
   tx.one<Date>("select date from {access.sent_dates(user)} where date = {date}") is not none
@@ -51,13 +55,13 @@ fn send_round(office: Office, edit tx: Tx, new: NewRound) -> Created<Round> {
 
   loads = sharing.share_out(supply, needs)
 
-  var deliveries = List<NewDelivery>()
+  var rows = List<NewDelivery>()
   for i, order in orders {
     stall_id = order.stall.id.value
     var still_owed = copy order.owed
     delivery = ledger.send(edit still_owed, order.cups, loads[i])
     if still_owed != order.owed { owed.save(edit tx, office, stall_id, still_owed) }
-    deliveries.push(NewDelivery {
+    rows.push(NewDelivery {
       date,
       stall_id,
       price: order.stall.price,
@@ -69,7 +73,7 @@ fn send_round(office: Office, edit tx: Tx, new: NewRound) -> Created<Round> {
   sent = loads.sum(load => load.total())
   stock.add(edit tx, office, -sent)
   tx.execute("insert into {access.rounds(office)} (date) values ({date})")
-  _ = tx.insert_all(access.deliveries(office), deliveries)
+  _ = tx.insert_all(access.deliveries(office), rows)
 
   Created(Round {
     date,
@@ -78,6 +82,30 @@ fn send_round(office: Office, edit tx: Tx, new: NewRound) -> Created<Round> {
     sent,
     left_in_stock: in_stock - sent,
   })
+}
+
+data SentDelivery is Row { stall_id: Int, owed: Owed, delivery: Delivery }
+
+// Undoes a round that was sent too soon, as before the day's firing was entered.
+fn recall_round(office: Office, edit tx: Tx, date: Date) {
+  if not is_sent(edit tx, office, date) { fail error.not_found() }
+  check_is_today(date)
+
+  in_round = access.deliveries(office).where("date = {date}")
+  rows = tx.all<SentDelivery>("""
+    select delivery.*, owed_free, owed_chargeable
+    from {in_round} join {access.stalls(office)} on stall.id = stall_id order by stall_id
+    """)
+
+  for each in rows {
+    var still_owed = copy each.owed
+    ledger.recall(edit still_owed, each.delivery) catch refusal { fail deliveries.refused(refusal) }
+    if still_owed != each.owed { owed.save(edit tx, office, each.stall_id, still_owed) }
+  }
+
+  stock.add(edit tx, office, rows.sum(each => each.delivery.load.total()))
+  tx.execute("delete from {in_round}")
+  tx.must_change("delete from {access.rounds(office)} where date = {date}")
 }
 
 // An earlier round would shut out last-minute changes, and a later one would use the wrong pattern.

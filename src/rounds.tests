@@ -75,3 +75,26 @@ test "a last-minute change either makes the round or is refused" {
     expect outcome == (204, 70) or outcome == (409, 100)
   })
 }
+
+test "recalling a round puts back its cups and what was owed, so that it can be sent again" {
+  with_server(() => {
+    ann = add_daily_stall("ann", 100)
+    _ = send_today()
+    pass_days(1)
+    expect office().delete("/rounds/2027-03-01").text_at("code") == "not_today"
+    expect office().delete("/rounds/2027-03-02").status() == 404
+
+    // The first is short of the order, and the second has makeup cups.
+    for cups in [30, 100] {
+      _ = fire(cups)
+      _ = send_today()
+      expect office().delete("/rounds/2027-03-02").status() == 204
+      expect owed_to(ann) == (0, 100)
+    }
+
+    expect ann.keeper.put("/stalls/1/changes/2027-03-02", `{"cups":10}`).status() == 204
+    expect send_today().int_at("left_in_stock") == 20
+    _ = scenes.count_cups(2, ann, sound: 110, broken: 0)
+    expect office().delete("/rounds/2027-03-02").text_at("code") == "already_counted"
+  })
+}
