@@ -77,6 +77,11 @@ pub type Carrier = User<CarrierRoles>
 pub type CarrierRoles {}
 pub CarrierRoles is Audience { roles = [:carrier, :office] }
 
+// May make the week's bills.
+pub type Bookkeeper = User<BookkeeperRoles>
+pub type BookkeeperRoles {}
+pub BookkeeperRoles is Audience { roles = [:bookkeeper, :office] }
+
 pub type AnyRole = User<AllRoles>
 pub type AllRoles {}
 pub AllRoles is Audience { roles = Role.all }
@@ -152,4 +157,17 @@ Deliveries is tables.Shared {
 pub fn deliveries<A>(user: User<A>) -> sql.Writable<Deliveries, sql.Everyone> {
   own = user.stall_id else return Deliveries.rows()
   Deliveries.rows().restrict_to("stall_id = {own}")
+}
+
+pub type BilledWeeks {}
+BilledWeeks is tables.Shared { name = "billed_week" }
+
+pub fn billed_weeks(_: Bookkeeper) -> sql.Writable<BilledWeeks, sql.Everyone> { BilledWeeks.rows() }
+
+pub type Bills {}
+Bills is tables.Shared { name = "bill" }
+
+pub fn bills<A>(user: User<A>) -> sql.Writable<Bills, sql.Everyone> {
+  own = user.stall_id else return Bills.rows()
+  Bills.rows().restrict_to("stall_id = {own}")
 }

@@ -114,5 +114,23 @@ pub Migrations is db.Schema {
         """,
     ),
     db.step("add_counted_by", "alter table delivery add counted_by bigint references account"),
+    db.step(
+      "create_bill",
+      """
+        create table billed_week (week date primary key check (extract(isodow from week) = 1));
+        create table bill (
+          id bigserial primary key,
+          stall_id bigint not null references stall,
+          week date not null references billed_week,
+          cups bigint not null,
+          amount numeric(19, 2) not null,
+          constraint billed_once unique (week, stall_id));
+        create index bill_by_stall on bill (stall_id, id);
+        alter table delivery
+          add bill_id bigint references bill,
+          add constraint billed_on_a_bill check ((bill_id is null) = (billed is null));
+        create index delivery_by_bill on delivery (bill_id)
+        """,
+    ),
   ]
 }

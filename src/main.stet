@@ -12,6 +12,7 @@ import server/db { Db, Tx }
 import server/http
 import ./access
 import ./accounts
+import ./bills
 import ./database
 import ./deliveries
 import ./order_lines
@@ -32,6 +33,7 @@ fn add_routes(edit router: http.Router<Text>) {
   rounds.add_routes(edit router)
   deliveries.add_routes(edit router)
   owed.add_routes(edit router)
+  bills.add_routes(edit router)
   router.health("/healthz", () => true)
 }
 

@@ -84,3 +84,7 @@ pub fn count_cups(day_of_march: Int, stall: TestStall, sound: Int, broken: Int) 
   body = json.object().put("sound", sound).put("broken", broken).finish()
   office().put("/deliveries/{march(day_of_march)}/{stall.id}/count", body)
 }
+
+pub fn bill(monday_in_march: Int) -> Reply {
+  office().post("/bills", json.object().put("week", march(monday_in_march)).finish())
+}

@@ -1,0 +1,100 @@
+import keys
+import tasks
+import server/scenarios
+import ./scenes {
+  TestStall, add_account, add_daily_stall, bill, count_cups, fire, office, owed_to, pass_days,
+  send_today, with_server,
+}
+
+with scenarios, keys.Keys, keys.KeyChecks = scenes.fake_keys()
+
+// Ann orders 100 cups a day, at 1.50 each, and the first Monday's are on their way.
+fn ann_on_monday() -> TestStall {
+  ann = add_daily_stall("ann", 100)
+  _ = fire(10_000)
+  _ = send_today()
+  ann
+}
+
+test "a week's bill has the sound cups, at the price of the day that they were sent" {
+  with_server(() => {
+    (ann, bea) = (ann_on_monday(), add_account("bea", "bookkeeper"))
+    _ = count_cups(1, ann, sound: 90, broken: 10)
+    _ = office().put("/stalls/1/price", `{"price":2}`)
+    pass_days(6)
+    _ = send_today()
+    _ = count_cups(7, ann, sound: 110, broken: 0)
+    expect bill(1).text_at("code") == "week_not_over"
+    pass_days(1)
+    _ = send_today()
+    _ = count_cups(8, ann, sound: 100, broken: 0)
+
+    expect bill(2).status() == 400
+    expect bea.post("/bills", `{"week":"2027-03-01"}`).body
+      == `{"week":"2027-03-01","bills":1,"cups":200,"amount":355.00,"awaiting_count":0}`
+    expect bea.get("/bills?week=2027-03-01&stall_id=1").json_at("items")
+      == `[{"id":1,"week":"2027-03-01","stall_id":1,"stall":"ann","cups":200,"amount":355.00}]`
+    shown = ann.keeper.get("/bills/1")
+    expect shown.json_at("lines.0")
+      == `{"date":"2027-03-01","cups":90,"price":1.50,"amount":135.00}`
+    expect shown.json_at("lines.1")
+      == `{"date":"2027-03-07","cups":110,"price":2.00,"amount":220.00}`
+  })
+}
+
+test "billed cups that turn out broken are replaced free, even if the replacements break" {
+  with_server(() => {
+    ann = ann_on_monday()
+    _ = count_cups(1, ann, sound: 100, broken: 0)
+    pass_days(7)
+    _ = bill(1)
+    first_bill = ann.keeper.get("/bills/1").body
+    expect count_cups(1, ann, sound: 88, broken: 12).status() == 204
+    expect owed_to(ann) == (12, 0)
+
+    expect send_today().int_at("sent") == 112
+    _ = count_cups(8, ann, sound: 5, broken: 107)
+    expect owed_to(ann) == (7, 100)
+    pass_days(1)
+    expect send_today().int_at("sent") == 207
+    _ = count_cups(9, ann, sound: 207, broken: 0)
+
+    // Three days' orders have now been billed, and 300 sound cups have arrived.
+    pass_days(6)
+    expect bill(8).int_at("cups") == 200 and owed_to(ann) == (0, 0)
+    expect ann.keeper.get("/bills/1").body == first_bill
+  })
+}
+
+test "a delivery that's counted late goes on the next bill, and a skipped week keeps its own" {
+  with_server(() => {
+    ann = ann_on_monday()
+    pass_days(7)
+    expect bill(1).body
+      == `{"week":"2027-03-01","bills":0,"cups":0,"amount":0.00,"awaiting_count":1}`
+    _ = send_today()
+    _ = count_cups(1, ann, sound: 99, broken: 1)
+    _ = count_cups(8, ann, sound: 98, broken: 2)
+    pass_days(14)
+    expect bill(15).int_at("cups") == 99
+    expect bill(8).int_at("cups") == 98
+    expect count_cups(8, ann, sound: 99, broken: 1).text_at("code") == "more_than_billed"
+  })
+}
+
+test "two bookkeepers bill a week once, and breakage reported meanwhile is unbilled or free" {
+  with_server(() => {
+    ann = ann_on_monday()
+    _ = count_cups(1, ann, sound: 100, broken: 0)
+    pass_days(7)
+    statuses = simulate(only: [], () => tasks.map_index(3, i => {
+      if i == 1 { count_cups(1, ann, sound: 90, broken: 10).status() } else { bill(1).status() }
+    }))
+
+    expect statuses.sorted() == [201, 204, 409]
+    bills = office().get("/bills")
+    expect bills.int_at("items.size") == 1
+    outcome = (bills.int_at("items.0.cups"), owed_to(ann))
+    expect outcome == (100, (10, 0)) or outcome == (90, (0, 10))
+  })
+}
