@@ -1,5 +1,6 @@
 // The tables. `stet test` checks every statement in the program against them.
 import server/db
+import server/db_rules
 import server/idempotency_sql
 
 pub type Migrations {}
@@ -130,6 +131,26 @@ pub Migrations is db.Schema {
           add bill_id bigint references bill,
           add constraint billed_on_a_bill check ((bill_id is null) = (billed is null));
         create index delivery_by_bill on delivery (bill_id)
+        """,
+    ),
+    db_rules.on_update(
+      "delivery_is_billed_once",
+      "delivery",
+      "old.bill_id is null or (new.bill_id = old.bill_id and new.billed = old.billed)",
+    ),
+    db_rules.on_update(
+      "only_sound_cups_are_billed",
+      "delivery",
+      "old.billed is not null or new.billed is null or new.billed <= greatest(new.sound - new.free_makeup, 0)",
+    ),
+    db_rules.on_delete("counted_delivery_is_kept", "delivery", "old.sound is null"),
+    db_rules.on_update("bill_is_final", "bill", "false"),
+    db_rules.always(
+      "bill_adds_up",
+      "bill",
+      """
+        cups = (select sum(billed) from delivery where bill_id = bill.id)
+        and amount = (select sum(billed * price) from delivery where bill_id = bill.id)
         """,
     ),
   ]
