@@ -3,18 +3,20 @@ import error
 import json { Json }
 import sql { Row }
 import server/auth
-import server/db { Tx }
+import server/db { Page, Tx }
 import server/http { Created }
 import server/row
 import server/verbs { Verbs }
 import ./access { Office, Role }
-import ./stalls { Name }
+import ./stalls { Name, Paging }
 
 pub fn add_routes(edit router: http.Router<Text>) {
   router.change("POST /accounts", create_account)
+  router.query("GET /accounts", list_accounts)
 
   // A token is never stored, so a retry can't be sent the same one. It gets a new one.
   router.change("POST /accounts/:id/token", replace_token, key: :ignored)
+  router.change("DELETE /accounts/:id/token", revoke_token)
 }
 
 data NewAccount is Json { name: Name, role: Role, stall_id: Int? }
@@ -34,9 +36,19 @@ fn create_account(office: Office, edit tx: Tx, new: NewAccount) -> Created<Added
     """)))
 }
 
+data Account is Json, Row { id: Int, name: Text, role: Role, stall_id: Int? }
+
+fn list_accounts(office: Office, edit tx: Tx, paging: Paging) -> Page<Account> {
+  tx.page<Account>(access.accounts(office), "id", paging.page())
+}
+
 // The account's last token stops working. `must_change` fails with 404 if no row matches.
 fn replace_token(office: Office, edit tx: Tx, id: Int) -> http.Response {
   token = auth.new_token()
   tx.must_change("update {access.accounts(office)} set token_hash = {token.hash} where id = {id}")
   http.json_with_token(201, "token", token)
+}
+
+fn revoke_token(office: Office, edit tx: Tx, id: Int) {
+  tx.must_change("update {access.accounts(office)} set token_hash = null where id = {id}")
 }

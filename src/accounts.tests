@@ -22,3 +22,13 @@ test "a stall's account names a real stall, and no other account names one" {
     expect office().post("/accounts", `{"name":"bo","role":"carrier","stall_id":1}`).status() == 400
   })
 }
+
+test "the office finds a carrier who has left, and shuts them out" {
+  with_server(() => {
+    cal = scenes.add_account("cal", "carrier")
+    expect office().get("/accounts").json_at("items.1") == `{"id":2,"name":"cal","role":"carrier"}`
+    expect cal.get("/deliveries").status() == 200
+    expect office().delete("/accounts/2/token").status() == 204
+    expect cal.get("/deliveries").status() == 401
+  })
+}
