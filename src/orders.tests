@@ -11,6 +11,7 @@ test "a new pattern replaces the whole of the last one" {
     expect ann.put("/stalls/1/pattern", week).status() == 204
     expect ann.put("/stalls/1/pattern", `{"mondy":9}`).status() == 400
     expect ann.get("/stalls/1/pattern").body == week
+    expect add_stall("bo").keeper.get("/stalls/1/pattern").status() == 404
 
     expect ann.put("/stalls/1/pattern", `{"friday":9}`).status() == 204
     expect ann.get("/stalls/1/pattern").int_at("friday") == 9

@@ -4,7 +4,7 @@ import json
 import keys { FakeKeys }
 import time
 import server/db { Schema }
-import server/scenarios { Reply, TestClient, as_user, day, kill, start, wait }
+import server/scenarios { Reply, TestClient, as_user, day, move_clock }
 import server/test_db
 import ./database
 import ./main
@@ -22,12 +22,7 @@ pub fn with_server_in(time_zone: Str, scene: fn()) {
   test_db.run(main.main, database.Migrations.steps, settings: ["TIME_ZONE={time_zone}"], scene)
 }
 
-// Time passes quickest while the server is off.
-pub fn pass_days(count: Int) {
-  kill()
-  wait(day * count)
-  start([])
-}
+pub fn pass_days(count: Int) { move_clock(day * count) }
 
 fn with_token(name: Str, token: Str) -> TestClient {
   as_user(name).with_header("authorization", "Bearer {token}")
