@@ -14,7 +14,8 @@ import ./stalls { Paging }
 import ./units { Money, Price }
 
 pub fn add_routes(edit router: http.Router<Text>) {
-  router.change("POST /bills", bill_week)
+  // This takes about a second for each thousand stalls.
+  router.with(http.Options { time_limit: 5m }, slow => slow.change("POST /bills", bill_week))
   router.query("GET /bills", list_bills)
   router.query("GET /bills/:id", show_bill)
 }

@@ -33,7 +33,14 @@ pub fn find<A>(edit tx: Tx, user: User<A>, id: Int) -> Stall {
 
 data NewStall is Json { name: Name, price: Price, storage: Cups }
 
+// A round and a week's bills each handle all of the stalls in one transaction.
+const max_stalls = 10_000
+
 fn create_stall(office: Office, edit tx: Tx, new: NewStall) -> Created<Stall> {
+  if row.required(tx.one<Int>("select count(*) from {access.stalls(office)}")) >= max_stalls {
+    fail error.conflict("There's no room for another stall.", code: "too_many_stalls")
+  }
+
   Created(row.required(tx.execute_one<Stall>("""
     insert into {access.stalls(office)} (name, price, storage)
     values ({new.name}, {new.price}, {new.storage}) returning *
