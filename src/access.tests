@@ -1,5 +1,6 @@
 import keys
 import server/access_test { Customer }
+import server/request_search
 import server/scenarios { anonymous }
 import ./scenes { add_account, add_stall, office, with_server }
 
@@ -80,6 +81,8 @@ fn set_up_stall(name: Str) -> Customer {
   _ = stall.keeper.put("/stalls/{stall.id}/changes/{week}", `{"cups":100}`)
   _ = scenes.fire(10_000)
   _ = scenes.send_today()
+  _ = office().delete("/rounds/{week}")
+  _ = scenes.send_today()
   _ = office().put("/deliveries/{week}/{stall.id}/count", `{"sound":90,"broken":10}`)
   scenes.pass_days(7)
   _ = office().post("/bills", json.object().put("week", week).finish())
@@ -109,4 +112,9 @@ test "each route keeps stalls apart" {
     :shared_input("/stalls/*", "date"),
     :shared_input("/stalls/*", "first_day"),
   ])
+}
+
+test "no run of requests breaks a rule or gets a server error" (seed: request_search.Seed) {
+  set_time_limit(5m)
+  request_search.run(with_server, seed, set_up_stall, requests: 300)
 }

@@ -166,3 +166,27 @@ test "the server agrees with a plain model" (seed: u64) {
     }
   })
 }
+
+test "dates at the ends of the calendar are answered or refused, and never a server error" {
+  with_server(() => {
+    _ = scenes.add_daily_stall("ann", 10)
+    for date in ["0000-01-01", "0000-01-03", "0001-01-01", "9999-12-27", "9999-12-31"] {
+      for (method, path, body) in [
+        ("GET", "/order-lines/DATE", ""),
+        ("GET", "/deliveries?date=DATE", ""),
+        ("GET", "/bills?week=DATE", ""),
+        ("PUT", "/stalls/1/changes/DATE", `{"cups":1}`),
+        ("PUT", "/stalls/1/pauses/DATE", `{}`),
+        ("PUT", "/stalls/1/pauses/2027-03-01", `{"last_day":"DATE"}`),
+        ("PUT", "/deliveries/DATE/1/count", `{"sound":1,"broken":0}`),
+        ("DELETE", "/stalls/1/pauses/DATE", ""),
+        ("DELETE", "/rounds/DATE", ""),
+        ("POST", "/rounds", `{"date":"DATE"}`),
+        ("POST", "/bills", `{"week":"DATE"}`),
+      ] {
+        reply = office().call(method, path.replace("DATE", date), body.replace("DATE", date))
+        expect (path, date, reply.status() < 500) == (path, date, true)
+      }
+    }
+  })
+}
