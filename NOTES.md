@@ -9,6 +9,10 @@ SPEC.md is silent on these. Each has the answer that the program gives today.
 - **Is a rainy day's shortfall owed, or only breakage?** Every cup that was ordered and didn't arrive
   sound is owed. It never expires and can't be waived, so after long rain a stall is sent, and pays
   for, all that it missed.
+- **Is anything owed for a day on which no round was sent?** No, that's taken as the cooperative's day
+  off. On a day with no cups at all, the office has to send the round anyway for its orders to be owed.
+- **What if a stall lowers its storage after the carts have left?** That counts from the next round.
+  The carrier can bring cups back, and those stay owed.
 - **Is a trip made for makeup cups alone?** No, they only go with an order. So a stall that has stopped
   ordering, or always orders all that it can store, stays on the list of cups owed.
 - **Which wins on one date?** A pause stops everything. Otherwise a change replaces the pattern, and a
@@ -20,8 +24,25 @@ SPEC.md is silent on these. Each has the answer that the program gives today.
 2. I pay only for sound cups, and never for more than I ordered.
 3. Replacements for cups that I've been billed for are free, and no cup is billed twice.
 4. Makeup cups never push my delivery beyond what I've said I can store.
-5. Every cup that I ordered has either reached me sound, is on its way, or is still owed to me.
+5. Every cup that I ordered for a round has either reached me sound, is on its way, or is still owed to me.
 6. A round never takes more cups than were fired. When they're short, I get my fair share.
 7. No other stall sees or changes my orders, deliveries or bills.
 
 ## Other rules
+- A change or an extra for a paused date is refused. One that was there before the pause is kept, and
+  counts again if the pause is removed.
+- Pauses may overlap. One that has begun can be given another last day, or be removed.
+- A change, an extra or a pause can begin today or up to five years ahead. Lists leave out past ones.
+- A new pattern, price or storage counts from the next round that's sent.
+- Storage limits only makeup cups. A stall's own order may be larger, and then it gets no makeup.
+- Cups that don't divide evenly go to the largest remainders, and in a tie to the older stall.
+- A delivery's sound cups count as its free replacements first, so what broke comes off the bill.
+- A chargeable makeup cup is billed at the price of the day that it's sent.
+- A count can always be lowered. It can't be raised above what was billed, or once a later round has
+  taken the cups that it would cancel.
+- A delivery that's waiting for its count is neither billed nor made up.
+- Cups that a carrier brings back only return to the stock by a stocktake.
+- Any carrier sees and may count any delivery, and sees no prices or bills.
+- A week is billed once, and weeks may be billed in any order. A stall with no counted delivery gets no
+  bill, and one whose cups were all free or broken gets a bill for nothing.
+- Stalls and accounts are never deleted. A stall leaves by a pause with no end.
