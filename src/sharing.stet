@@ -37,6 +37,41 @@ pub fn share_out(supply: Size, needs: [Need]) -> List<Load> {
     is_fair(result[i].share, needs[i].ordered, supply, needs.sum(need => need.ordered))
   }
 
+  // Free replacements get all that the orders leave, up to what fits, and each gets its proportion.
+  spec for_free = supply - result.sum(load => load.share)
+  spec all_free = needs.sum(need => free_due(need))
+  claim result.sum(load => load.free_makeup) == min(for_free, all_free)
+  claim every i in 0..needs.size {
+    is_fair(result[i].free_makeup, free_due(needs[i]), for_free, all_free)
+  }
+
+  // The other cups that are owed share what's left after that, in the same way.
+  spec for_chargeable = for_free - result.sum(load => load.free_makeup)
+  spec all_chargeable = needs.sum(need => chargeable_due(need))
+  claim result.sum(load => load.chargeable_makeup) == min(for_chargeable, all_chargeable)
+  claim every i in 0..needs.size {
+    is_fair(result[i].chargeable_makeup, chargeable_due(needs[i]), for_chargeable, all_chargeable)
+  }
+
+  // A stall that ordered nothing may be shut, so nothing is sent to it.
+  claim every i in 0..needs.size {
+    if needs[i].ordered == 0 { result[i].total() == 0 }
+  }
+
+  // No stall's order is cut while anyone is sent makeup cups.
+  claim if result.any(load => load.total() > load.share) {
+    every i in 0..needs.size { result[i].share == needs[i].ordered }
+  }
+
+  // No stall waits for cups that it has paid for and has room for, while makeup cups are sold.
+  claim if result.any(load => load.chargeable_makeup > 0) {
+    every i in 0..needs.size {
+      needs[i].ordered == 0
+        or result[i].free_makeup == needs[i].owed.free
+        or result[i].share + result[i].free_makeup >= needs[i].storage
+    }
+  }
+
   // Cups are only left over once each stall that ordered has all that it's owed or can store.
   claim if result.sum(load => load.total()) < supply {
     every i in 0..needs.size {
@@ -50,11 +85,19 @@ pub fn share_out(supply: Size, needs: [Need]) -> List<Load> {
   after_orders = supply - shares.sum()
   free = ration(after_orders, needs.map(need => need.free_that_fits()))
   chargeable = ration(after_orders - free.sum(), needs.map(need => need.chargeable_that_fits()))
-  List.filled_by(needs.size, i => Load {
+  loads = List.filled_by(needs.size, i => Load {
     share: shares[i],
     free_makeup: free[i],
     chargeable_makeup: chargeable[i],
   })
+
+  prove loads.sum(load => load.share) == shares.sum()
+  prove loads.sum(load => load.free_makeup) == free.sum()
+  prove loads.sum(load => load.chargeable_makeup) == chargeable.sum()
+  prove needs.map(need => need.free_that_fits()).sum() == needs.sum(need => free_due(need))
+  prove needs.map(need => need.chargeable_that_fits()).sum()
+    == needs.sum(need => chargeable_due(need))
+  loads
 }
 
 // Makeup cups only go with an order, since the stall may be shut on any other day.
@@ -65,6 +108,19 @@ fn Need.room(self) -> DayCups {
 fn Need.free_that_fits(self) -> DayCups { min(@owed.free, @room()) }
 
 fn Need.chargeable_that_fits(self) -> DayCups { min(@owed.chargeable, @room() - @free_that_fits()) }
+
+// What a stall would be sent if there were plenty, and it were owed this many cups. The claims
+// don't call the three functions above, or they'd share any slip in those.
+spec fn full_load(need: Need, owed: Int) -> Int {
+  if need.ordered == 0 { return 0 }
+  max(min(need.ordered + owed, need.storage), need.ordered)
+}
+
+spec fn free_due(need: Need) -> Int { full_load(need, need.owed.free) - need.ordered }
+
+spec fn chargeable_due(need: Need) -> Int {
+  full_load(need, need.owed.free + need.owed.chargeable) - full_load(need, need.owed.free)
+}
 
 // All that was wanted if there's enough, and otherwise less than one cup from the exact proportion.
 spec fn is_fair(given: Int, wanted: Int, supply: Int, all_wanted: Int) -> Bool {
