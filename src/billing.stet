@@ -16,6 +16,10 @@ spec fn billable(delivery: Delivery) -> Int {
   if delivery.billed is not none { 0 } else { max(sound - delivery.load.free_makeup, 0) }
 }
 
+spec fn is_due(delivery: Delivery) -> Bool {
+  delivery.sound is not none and delivery.billed is none
+}
+
 // Marks each counted delivery as billed, and returns the total of those that weren't already.
 pub fn bill(edit items: List<Item>) -> Total {
   claim result.cups == (old items).sum(item => billable(item.delivery))
@@ -26,6 +30,24 @@ pub fn bill(edit items: List<Item>) -> Total {
   claim every i in 0..items.size {
     billable(items[i].delivery) == 0
       and items[i].delivery.charged() == (old items)[i].delivery.charged()
+  }
+
+  // Only `billed` is written, so each item keeps its date, price, order, load and count.
+  claim every i in 0..items.size {
+    items[i] == Item {
+      ..(old items)[i],
+      delivery: Delivery { ..(old items)[i].delivery, billed: items[i].delivery.billed },
+    }
+  }
+
+  // Each is marked with just the cups that it was billed for. One that has been billed before, or
+  // hasn't been counted, is left as it was.
+  claim every i in 0..items.size {
+    if is_due((old items)[i].delivery) {
+      items[i].delivery.billed is some(cups) and cups == billable((old items)[i].delivery)
+    } else {
+      items[i] == (old items)[i]
+    }
   }
 
   var total = Total { cups: 0, amount: 0 }
