@@ -19,6 +19,16 @@ pub Pattern is Json
 pub Pattern is Row
 
 pub fn Pattern.cups_on(self, date: Date) -> Cups {
+  claim result == match date.weekday() {
+    1 => @monday
+    2 => @tuesday
+    3 => @wednesday
+    4 => @thursday
+    5 => @friday
+    6 => @saturday
+    else => @sunday
+  }
+
   [@monday, @tuesday, @wednesday, @thursday, @friday, @saturday, @sunday][date.weekday() - 1]
 }
 

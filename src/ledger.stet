@@ -103,6 +103,22 @@ pub fn record(edit owed: Owed, edit delivery: Delivery, count: Count) {
     succeeds
   }
 
+  // A higher count is taken too, unless it goes beyond the bill or the cups that it finds are no
+  // longer owed. Those are free cups after the bill or up to the free replacements, and otherwise
+  // chargeable ones.
+  spec free_cups = (old delivery).load.free_makeup
+  spec free_found = if (old delivery).billed is not none {
+    -lost
+  } else {
+    min(count.sound, free_cups) - min((old delivery).assumed_sound(), free_cups)
+  }
+
+  claim succeeds
+    == (count.sound + count.broken <= delivery.load.total()
+      and count.sound <= (delivery.billed else count.sound) + free_cups
+      and free_found <= old owed.free
+      and -lost - free_found <= old owed.chargeable)
+
   if count.sound + count.broken > delivery.load.total() { fail Refusal.more_than_sent }
 
   // A bill is final, so cups that turn up after it could never be charged for.
@@ -126,9 +142,29 @@ pub fn recall(edit owed: Owed, delivery: Delivery) {
       and owed.chargeable == old owed.chargeable - adds_chargeable(delivery)
   }
 
+  // It's only refused after a count, or if the shortage that it left is no longer owed.
+  claim succeeds == (delivery.sound is none and adds_chargeable(delivery) <= old owed.chargeable)
+
   if delivery.sound is not none { fail Refusal.already_counted }
   load = delivery.load
   owed = owed.plus(load.free_makeup, load.share + load.chargeable_makeup - delivery.ordered)
+}
+
+// What it means for a stall that its cups owed are the sum of what all of its deliveries add.
+pub proof fn nothing_is_lost_or_overcharged(owed: Owed, deliveries: [Delivery]) {
+  require owed.free == deliveries.sum(each => adds_free(each))
+  require owed.chargeable == deliveries.sum(each => adds_chargeable(each))
+
+  // Each cup that it ordered has arrived sound, is on its way, or is owed.
+  spec ordered = deliveries.sum(each => each.ordered)
+  claim ordered
+    == deliveries.sum(each => each.sound else each.load.total()) + owed.free + owed.chargeable
+
+  // It's never billed for more than it ordered, however often the same cups are replaced.
+  claim deliveries.sum(each => each.billed else 0) <= ordered
+
+  prove deliveries.sum(each => each.billed else 0) <= deliveries.sum(each => each.charged())
+  prove ordered == deliveries.sum(each => each.charged()) + owed.chargeable
 }
 
 // Fails if fewer cups would be owed than none, which means that a later round has sent them.
