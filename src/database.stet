@@ -153,5 +153,71 @@ pub Migrations is db.Schema {
         and amount = (select sum(billed * price) from delivery where bill_id = bill.id)
         """,
     ),
+
+    // Triggers keep the sum of what each stall's deliveries add to its cups owed, by the equations
+    // in src/ledger.stet. A rule could add up the deliveries itself, but with three years of them
+    // that makes a round a hundred times as slow.
+    db.step(
+      "create_owed_by_deliveries",
+      """
+        create function cups_charged(d delivery) returns bigint immutable
+          return coalesce(d.billed, greatest(coalesce(d.sound, d.sent) - d.free_makeup, 0));
+        create function adds_free(d delivery) returns bigint immutable
+          return cups_charged(d) - coalesce(d.sound, d.sent);
+        create function adds_chargeable(d delivery) returns bigint immutable
+          return d.ordered - cups_charged(d);
+
+        create table owed_by_deliveries (
+          stall_id bigint primary key,
+          free bigint not null default 0,
+          chargeable bigint not null default 0,
+          unique (stall_id, free, chargeable));
+
+        create function follow_stall() returns trigger language plpgsql as $$
+        begin
+          insert into owed_by_deliveries (stall_id) values (new.id);
+          return null;
+        end $$;
+        create trigger follow_stall after insert on stall
+          for each row execute function follow_stall();
+
+        -- An insert's `old` and a delete's `new` are null, which fails each of these tests.
+        create function follow_delivery() returns trigger language plpgsql as $$
+        begin
+          if (old.stall_id, adds_free(old), adds_chargeable(old))
+              = (new.stall_id, adds_free(new), adds_chargeable(new)) then
+            return null;
+          end if;
+          if adds_free(old) <> 0 or adds_chargeable(old) <> 0 then
+            update owed_by_deliveries
+            set free = free - adds_free(old), chargeable = chargeable - adds_chargeable(old)
+            where stall_id = old.stall_id;
+          end if;
+          if adds_free(new) <> 0 or adds_chargeable(new) <> 0 then
+            update owed_by_deliveries
+            set free = free + adds_free(new), chargeable = chargeable + adds_chargeable(new)
+            where stall_id = new.stall_id;
+          end if;
+          return null;
+        end $$;
+        create trigger follow_delivery after insert or update or delete on delivery
+          for each row execute function follow_delivery();
+
+        insert into owed_by_deliveries
+        select stall.id, coalesce(sum(adds_free(d)), 0), coalesce(sum(adds_chargeable(d)), 0)
+        from stall left join delivery d on d.stall_id = stall.id group by stall.id
+        """,
+    ),
+
+    // At each commit, a stall's cups owed have to equal those sums. A foreign key checks that much
+    // faster than a step from db_rules does.
+    db.step(
+      "owed_adds_up",
+      """
+        alter table stall add constraint owed_adds_up
+          foreign key (id, owed_free, owed_chargeable)
+          references owed_by_deliveries (stall_id, free, chargeable) deferrable initially deferred
+        """,
+    ),
   ]
 }

@@ -1,9 +1,13 @@
 // No route should be able to make these writes, so they're sent straight to the database.
 import keys
 import sql
+import server/db { Schema }
 import server/scenarios
 import server/test_db
-import ./scenes { add_daily_stall, bill, count_cups, fire, pass_days, send_today, with_server }
+import ./main
+import ./scenes {
+  add_daily_stall, bill, count_cups, fire, owed_to, pass_days, send_today, with_server,
+}
 
 with scenarios, keys.Keys, keys.KeyChecks = scenes.fake_keys()
 
@@ -27,14 +31,16 @@ test "the database refuses a write that breaks a rule" {
     _ = send_today()
     _ = count_cups(8, ann, sound: 100, broken: 10)
 
-    expect objection("update delivery set free_makeup = 10 where date = '2027-03-08'") == ""
     expect objection("update delivery set free_makeup = 11 where date = '2027-03-08'")
+      .contains("makeup_fits_storage")
+    expect objection("update delivery set storage = 110 where date = '2027-03-08'") == ""
+    expect objection("update delivery set storage = 109 where date = '2027-03-08'")
       .contains("makeup_fits_storage")
     expect objection("update delivery set broken = 11 where date = '2027-03-01'")
       .contains("count_fits_load")
-    expect objection("update delivery set bill_id = 1, billed = 91 where date = '2027-03-08'")
+    expect objection("update delivery set bill_id = 1, billed = 101 where date = '2027-03-08'")
       .contains("only_sound_cups_are_billed")
-    expect objection("update delivery set bill_id = 1, billed = 90 where date = '2027-03-08'")
+    expect objection("update delivery set bill_id = 1, billed = 100 where date = '2027-03-08'")
       .contains("bill_adds_up")
     expect objection("update delivery set bill_id = null, billed = null where date = '2027-03-01'")
       .contains("delivery_is_billed_once")
@@ -43,5 +49,72 @@ test "the database refuses a write that breaks a rule" {
     expect objection("update bill set week = week").contains("bill_is_final")
     expect objection("update stock set cups = -1").contains("stock_cups_check")
     expect objection("update stall set owed_free = -1").contains("stall_owed_free_check")
+  })
+}
+
+test "the database refuses a delivery without its cups owed, and cups owed without a delivery" {
+  with_server(() => {
+    (ann, bo) = (add_daily_stall("ann", 100), add_daily_stall("bo", 100))
+    _ = fire(200)
+    _ = send_today()
+    _ = count_cups(1, ann, sound: 90, broken: 10)
+    pass_days(7)
+    _ = bill(1)
+    _ = send_today()
+
+    statements: List<sql.Statement> = [
+      "update stall set owed_free = 1 where id = 1",
+      "update stall set owed_chargeable = 0 where id = 1",
+      "update stall set owed_free = owed_chargeable, owed_chargeable = 0 where id = 1",
+      "insert into stall (name, price, storage, owed_free) values ('cy', 1, 1, 5)",
+      "update delivery set sound = 80 where date = '2027-03-01' and stall_id = 1",
+      "update delivery set sound = 80, broken = 0 where date = '2027-03-01' and stall_id = 2",
+      "update delivery set ordered = 101 where date = '2027-03-08'",
+      "delete from delivery where date = '2027-03-08'",
+      """
+        with added as (insert into round values ('2027-03-09'))
+        insert into delivery (date, stall_id, price, storage, ordered, share, free_makeup, chargeable_makeup)
+        values ('2027-03-09', 1, 1.50, 500, 100, 0, 0, 0)
+        """,
+    ]
+    for statement in statements { expect objection(statement).contains("owed_adds_up") }
+
+    // Billed cups that break are owed free, and the database doesn't take them as chargeable.
+    expect objection("""
+      with counted as (update delivery set sound = 80 where date = '2027-03-01' and stall_id = 1)
+      update stall set owed_chargeable = owed_chargeable + 10 where id = 1
+      """)
+      .contains("owed_adds_up")
+    expect objection("""
+      with counted as (update delivery set sound = 80 where date = '2027-03-01' and stall_id = 1)
+      update stall set owed_free = 10 where id = 1
+      """)
+      == ""
+    expect owed_to(ann) == (10, 110) and owed_to(bo) == (0, 100)
+  })
+}
+
+// The first release had these steps.
+const first_steps = 16
+
+// Ann was sent 70 of 100 cups and billed for them, and then 5 turned out broken.
+const first_rows: Sql = """
+  insert into stall (name, price, storage, monday, owed_free, owed_chargeable)
+  values ('ann', 1, 500, 100, 5, 30), ('bo', 1, 500, 10, 0, 0);
+  insert into firing (date, cups) values ('2027-02-15', 300);
+  update stock set cups = 200;
+  insert into round values ('2027-02-15');
+  insert into billed_week values ('2027-02-15');
+  with added as (insert into bill (stall_id, week, cups, amount) values (1, '2027-02-15', 70, 70))
+  insert into delivery (date, stall_id, price, storage, ordered, share, free_makeup,
+    chargeable_makeup, sound, broken, billed, bill_id)
+  values ('2027-02-15', 1, 1, 500, 100, 70, 0, 0, 65, 5, 70, 1)
+  """
+
+test "the rules take up the rows that the first release saved" {
+  test_db.run(main.main, Migrations.steps[..first_steps], inserts: [first_rows], () => {
+    expect objection("update stall set owed_free = 0").contains("owed_adds_up")
+    expect send_today().int_at("sent") == 145
+    expect test_db.rows("select sum(owed_free + owed_chargeable) from stall") == [["0"]]
   })
 }
