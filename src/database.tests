@@ -94,6 +94,33 @@ test "the database refuses a delivery without its cups owed, and cups owed witho
   })
 }
 
+test "a route that breaks a constraint gets a server error, and saves nothing" {
+  // These stand in for bugs in two routes.
+  faults: List<Sql> = [
+    "alter table delivery add constraint takes_too_little check (share < 50)",
+    "create function keep_old() returns trigger language plpgsql as 'begin return old; end'",
+    """
+      create trigger forgets_owed before update of owed_chargeable on stall
+      for each row execute function keep_old()
+      """,
+  ]
+
+  test_db.run(main.main, Migrations.steps, inserts: faults, () => {
+    ann = add_daily_stall("ann", 40)
+    _ = fire(100)
+    _ = ann.keeper.put("/stalls/1/changes/2027-03-01", `{"cups":50}`)
+    expect send_today().status() == 500
+    _ = ann.keeper.delete("/stalls/1/changes/2027-03-01")
+    expect send_today().int_at("left_in_stock") == 60
+    expect count_cups(1, ann, sound: 33, broken: 7).status() == 500
+    expect ann.keeper.get("/deliveries?awaits_count=true").int_at("items.size") == 1
+
+    // Text that Postgres can't store is still the caller's mistake.
+    expect scenes.office().post("/stalls", `{"name":"\u0000","price":1,"storage":1}`).status()
+      == 400
+  })
+}
+
 // The first release had these steps.
 const first_steps = 16
 

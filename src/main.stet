@@ -2,6 +2,7 @@
 // Any number of copies can share the database. NOTES.md lists the rules that must always hold.
 
 import cores
+import error
 import keys
 import settings
 import system
@@ -37,6 +38,17 @@ fn add_routes(edit router: http.Router<Text>) {
   router.health("/healthz", () => true)
 }
 
+// A route refuses a bad request itself, so a write that breaks a constraint is a bug. The library
+// would answer 400 or 409, which a caller or a test would take for an ordinary refusal.
+fn reply_to_error(request: http.Request, failure: error.Error) -> http.Response {
+  if failure.cause is :constraint(name) | :foreign_key(name) {
+    Log.line("A transaction was rolled back, because it broke the constraint {name}.")
+    return http.json_errors(request, error.new(500))
+  }
+
+  http.json_errors(request, failure)
+}
+
 // HOSTS lists the names that the server answers to, and DATABASE_URL names the database.
 fn main() {
   system.private_file_modes()  // so that this machine's other users can't read what it saves
@@ -69,7 +81,7 @@ fn main() {
         port,
         http_config,
         request => access.sign_in(request, admin_token),
-        http.json_errors,
+        reply_to_error,
         add_routes,
       )
     }
