@@ -133,6 +133,11 @@ Firings is tables.Shared { name = "firing" }
 
 pub fn firings(_: Office) -> sql.Writable<Firings, sql.Everyone> { Firings.rows() }
 
+pub type Stocktakes {}
+Stocktakes is tables.Shared { name = "stocktake" }
+
+pub fn stocktakes(_: Office) -> sql.Writable<Stocktakes, sql.Everyone> { Stocktakes.rows() }
+
 // It has one row.
 pub type Stock {}
 Stock is tables.Shared { name = "stock" }

@@ -219,5 +219,38 @@ pub Migrations is db.Schema {
           references owed_by_deliveries (stall_id, free, chargeable) deferrable initially deferred
         """,
     ),
+
+    // An older build saves neither a round's cups nor a stocktake. The first stocktake here stands
+    // for all of those that it took.
+    db.step(
+      "create_stocktake",
+      """
+        alter table round add cups bigint;
+        update round set cups = (select coalesce(sum(sent), 0) from delivery where date = round.date);
+        alter table round alter cups set not null;
+        create table stocktake (
+          id bigserial primary key,
+          date date not null,
+          correction bigint not null);
+        insert into stocktake (date, correction)
+        select current_date, cups
+          - (select coalesce(sum(cups), 0) from firing) + (select coalesce(sum(cups), 0) from round)
+        from stock
+        """,
+    ).block_rollback(),
+    db_rules.always(
+      "round_adds_up",
+      "round",
+      "cups = (select coalesce(sum(sent), 0) from delivery where date = round.date)",
+    ),
+    db_rules.always(
+      "stock_adds_up",
+      "stock",
+      """
+        cups = (select coalesce(sum(cups), 0) from firing)
+          + (select coalesce(sum(correction), 0) from stocktake)
+          - (select coalesce(sum(cups), 0) from round)
+        """,
+    ),
   ]
 }

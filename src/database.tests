@@ -72,7 +72,7 @@ test "the database refuses a delivery without its cups owed, and cups owed witho
       "update delivery set ordered = 101 where date = '2027-03-08'",
       "delete from delivery where date = '2027-03-08'",
       """
-        with added as (insert into round values ('2027-03-09'))
+        with added as (insert into round values ('2027-03-09', 0))
         insert into delivery (date, stall_id, price, storage, ordered, share, free_makeup, chargeable_makeup)
         values ('2027-03-09', 1, 1.50, 500, 100, 0, 0, 0)
         """,
@@ -91,6 +91,35 @@ test "the database refuses a delivery without its cups owed, and cups owed witho
       """)
       == ""
     expect owed_to(ann) == (10, 110) and owed_to(bo) == (0, 100)
+  })
+}
+
+test "the database refuses cups that are sent but not taken from the stock, or never fired" {
+  with_server(() => {
+    _ = add_daily_stall("ann", 100)
+    _ = fire(300)
+    _ = scenes.office().put("/stock", `{"cups":280}`)
+    _ = send_today()
+
+    // Each of these leaves the cups owed as they should be.
+    expect objection("update delivery set ordered = 101, share = 101").contains("round_adds_up")
+    expect objection("delete from delivery").contains("round_adds_up")
+    expect objection("""
+      with sent as (update delivery set ordered = 101, share = 101) update round set cups = 101
+      """)
+      .contains("stock_adds_up")
+    expect objection("with recalled as (delete from delivery) delete from round")
+      .contains("stock_adds_up")
+    expect objection("update stock set cups = 280").contains("stock_adds_up")
+    expect objection("update firing set cups = 299").contains("stock_adds_up")
+    expect objection("delete from stocktake").contains("stock_adds_up")
+
+    expect objection("""
+      with sent as (update delivery set ordered = 101, share = 101),
+        taken as (update stock set cups = 179)
+      update round set cups = 101
+      """)
+      == ""
   })
 }
 
@@ -124,7 +153,8 @@ test "a route that breaks a constraint gets a server error, and saves nothing" {
 // The first release had these steps.
 const first_steps = 16
 
-// Ann was sent 70 of 100 cups and billed for them, and then 5 turned out broken.
+// Ann was sent 70 of 100 cups and billed for them, and then 5 turned out broken. A stocktake
+// found 30 cups missing from the yard.
 const first_rows: Sql = """
   insert into stall (name, price, storage, monday, owed_free, owed_chargeable)
   values ('ann', 1, 500, 100, 5, 30), ('bo', 1, 500, 10, 0, 0);
@@ -141,7 +171,9 @@ const first_rows: Sql = """
 test "the rules take up the rows that the first release saved" {
   test_db.run(main.main, Migrations.steps[..first_steps], inserts: [first_rows], () => {
     expect objection("update stall set owed_free = 0").contains("owed_adds_up")
-    expect send_today().int_at("sent") == 145
+    expect test_db.rows("select cups from round") == [["70"]]
+    expect test_db.rows("select correction from stocktake") == [["-30"]]
+    expect send_today().int_at("left_in_stock") == 55
     expect test_db.rows("select sum(owed_free + owed_chargeable) from stall") == [["0"]]
   })
 }

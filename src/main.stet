@@ -24,6 +24,11 @@ import ./rounds
 import ./stalls
 import ./stock
 
+// The database ties the stock to the firings and the stocktakes, so no other route may make up one
+// of those to cover the cups that it takes.
+claim never uses access.firings except [stock.add_firing, stock.list_firings]
+claim never uses access.stocktakes except [stock.take_stock]
+
 fn add_routes(edit router: http.Router<Text>) {
   accounts.add_routes(edit router)
   stalls.add_routes(edit router)

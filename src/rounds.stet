@@ -72,7 +72,7 @@ fn send_round(office: Office, edit tx: Tx, new: NewRound) -> Created<Round> {
 
   sent = loads.sum(load => load.total())
   stock.add(edit tx, office, -sent)
-  tx.execute("insert into {access.rounds(office)} (date) values ({date})")
+  tx.execute("insert into {access.rounds(office)} (date, cups) values ({date}, {sent})")
   _ = tx.insert_all(access.deliveries(office), rows)
 
   Created(Round {

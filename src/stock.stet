@@ -51,5 +51,10 @@ fn show_stock(office: Office, edit tx: Tx) -> Stock { Stock { cups: cups(edit tx
 
 // A count of the yard puts right any cups that broke there, came back, or were entered wrongly.
 fn take_stock(office: Office, edit tx: Tx, counted: Stock) {
+  correction = counted.cups - cups(edit tx, office)
+  tx.execute("""
+    insert into {access.stocktakes(office)} (date, correction)
+    values ({calendar.today()}, {correction})
+    """)
   tx.must_change("update {access.stock(office)} set cups = {counted.cups}")
 }

@@ -55,7 +55,8 @@ def add_stalls_and_last_week():
           (name, price, storage, monday, tuesday, wednesday, thursday, friday, saturday, sunday)
         select repeat('च', 100), {PRICE}, {CUPS}{f", {CUPS}" * 7} from generate_series(1, {STALLS});
         insert into adjustment select id, 'extra', '{today}', {CUPS} from stall;
-        insert into round select date '{last_week}' + n from generate_series(0, 6) n;
+        insert into firing (date, cups) values ('{last_week}', {7 * STALLS * 2 * CUPS});
+        insert into round select date '{last_week}' + n, {STALLS * 2 * CUPS} from generate_series(0, 6) n;
         insert into delivery
           (date, stall_id, price, storage, ordered, share, free_makeup, chargeable_makeup, sound, broken)
         select date, id, price, storage, {2 * CUPS}, {2 * CUPS}, 0, 0, {2 * CUPS}, 0 from round, stall;
