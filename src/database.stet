@@ -252,5 +252,19 @@ pub Migrations is db.Schema {
           - (select coalesce(sum(cups), 0) from round)
         """,
     ),
+    db.step(
+      "bill_is_for_own_deliveries",
+      """
+        alter table bill add unique (stall_id, id);
+        drop index bill_by_stall;
+        alter table delivery
+          drop constraint delivery_bill_id_fkey,
+          add constraint delivery_bill_id_fkey
+            foreign key (stall_id, bill_id) references bill (stall_id, id)
+        """,
+    ),
+
+    // `only_sound_cups_are_billed` only looks at updates.
+    db_rules.on_insert("delivery_starts_unbilled", "delivery", "new.billed is null"),
   ]
 }

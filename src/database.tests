@@ -123,6 +123,36 @@ test "the database refuses cups that are sent but not taken from the stock, or n
   })
 }
 
+test "the database refuses a bill for another stall's cups, or for cups that are only now sent" {
+  with_server(() => {
+    (ann, _) = (add_daily_stall("ann", 100), add_daily_stall("bo", 100))
+    _ = fire(200)
+    _ = send_today()
+    pass_days(7)
+    _ = bill(1)
+    _ = count_cups(1, ann, sound: 100, broken: 0)
+
+    expect objection(bill_for_anns_cups(stall_id: 2)).contains("delivery_bill_id_fkey")
+    expect objection(bill_for_anns_cups(stall_id: 1)) == ""
+    expect objection("""
+      with sent as (insert into round values ('2027-03-02', 0)),
+        added as (insert into bill values (9, 2, '2027-03-01', 10, 15)),
+        owed as (update stall set owed_free = 10 where id = 2)
+      insert into delivery (date, stall_id, price, storage, ordered, share, free_makeup,
+        chargeable_makeup, sound, broken, billed, bill_id)
+      values ('2027-03-02', 2, 1.50, 500, 10, 0, 0, 0, 0, 0, 10, 9)
+      """)
+      .contains("delivery_starts_unbilled")
+  })
+}
+
+fn bill_for_anns_cups(stall_id: Int) -> sql.Statement {
+  """
+    with added as (insert into bill values (8, {stall_id}, '2027-03-01', 100, 150))
+    update delivery set bill_id = 8, billed = 100 where stall_id = 1
+    """
+}
+
 test "a route that breaks a constraint gets a server error, and saves nothing" {
   // These stand in for bugs in two routes.
   faults: List<Sql> = [
