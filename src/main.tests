@@ -1,170 +1,124 @@
-// Runs three weeks of random orders, rain and breakage on the server and on a plain model. The
-// model keeps no balances. It works out what's owed from all of a stall's deliveries each time.
+// Runs weeks of random orders, rain and breakage on the server and on the plain model.
 import random { Rng }
 import server/scenarios { kill, start }
-import ./scenes { TestStall, march, office, with_server }
-import ./units
+import ./model { Model, Step }
+import ./scenes { office, with_server }
+import ./trade { any_bill, any_count, any_order, any_round }
 
 with scenarios, keys.Keys, keys.KeyChecks = scenes.fake_keys()
 
-const days = 21
+const days = 24
 
-data ModelDelivery {
-  day: Int,
-  ordered: Int,
-  sent: Int,
-  free: Int,
-  sound: Int,  // All that was sent, until it's counted.
-  is_counted: Bool = false,
-  billed: Int? = none,
+// A day's steps, each with the status that the model gave it.
+data Day { model: Model, steps: List<(Step, Int)> = [] }
+
+fn Day.add(edit self, step: Step) { @steps.push((step, @model.apply(step))) }
+
+fn Day.trade(edit self, edit rng: Rng, days_between_bills: Int) {
+  for _ in 0..rng.below(5) { @add(any_order(edit rng, @model)) }
+  @add(:fire(rng.below(100)))
+  if rng.below(10) == 0 { @add(:take_stock(rng.below(@model.in_stock + 10))) }
+  if rng.below(6) == 0 {
+    @add(any_round(edit rng, @model))
+    @count_any(edit rng)
+    @add(:recall)
+  }
+
+  // One day in eight has no round, and some deliveries wait for their count.
+  if rng.below(8) > 0 { @add(any_round(edit rng, @model)) }
+  if rng.below(2) == 0 { @add(any_order(edit rng, @model)) }
+  for delivery in @model.deliveries.filter(each => each.day == @model.today) {
+    if rng.below(5) > 0 { @add(any_count(edit rng, delivery)) }
+  }
+
+  for _ in 0..rng.below(4) { @count_any(edit rng) }
+  if rng.below(days_between_bills) == 0 { @add(any_bill(edit rng, @model)) }
+  billed = @model.deliveries.filter(each => each.billed is not none)
+  for _ in 0..rng.below(4) { @add(any_count(edit rng, rng.choice(billed) else break)) }
 }
 
-fn ModelDelivery.paid_for(self) -> Int { @billed else max(@sound - @free, 0) }
-
-data ModelStall { real: TestStall, daily: Int, storage: Int, deliveries: List<ModelDelivery> = [] }
-
-fn ModelStall.owed(self) -> (Int, Int) {
-  (
-    @deliveries.sum(each => each.paid_for() - each.sound),
-    @deliveries.sum(each => each.ordered - each.paid_for()),
-  )
+fn Day.count_any(edit self, edit rng: Rng) {
+  @add(any_count(edit rng, rng.choice(@model.deliveries) else return))
 }
 
-// Hands out one cup at a time, to whoever is furthest below their exact proportion.
-fn deal(edit supply: Int, wants: [Int]) -> List<Int> {
-  dealt = min(supply, wants.sum())
-  var given = List.filled(wants.size, 0)
-  for _ in 0..dealt {
-    gaps = List.filled_by(wants.size, i => given[i] * wants.sum() - dealt * wants[i])
-    given[gaps.find_min_by(gap => gap) else panic("there are stalls")] += 1
+// Returns each day's steps, and the model as they leave it.
+fn random_days(seed: u64) -> List<Day> {
+  var rng = random.new(seed), all = List<Day>(), day = Day { model: Model {} }
+  for stall in 0..3 { day.add(trade.any_pattern(edit rng, stall)) }
+  days_between_bills = 1 + rng.below(5)
+  for _ in 0..days {
+    day.trade(edit rng, days_between_bills)
+    all.push(day)
+    day.steps.clear()
+    day.model.today += 1
   }
 
-  supply -= dealt
-  given
-}
-
-// Makes some last-minute changes, and returns the stall's order for the day.
-fn place_order(edit rng: Rng, edit stall: ModelStall, day: Int) -> Int {
-  (keeper, path, date) = (stall.real.keeper, "/stalls/{stall.real.id}", march(day))
-  var ordered = copy stall.daily
-  if rng.below(5) == 0 {
-    ordered = rng.below(20)
-    expect keeper.put("{path}/changes/{date}", "\{\"cups\":{ordered}}").status() == 204
-  }
-
-  if rng.below(7) == 0 {
-    ordered += 25
-    expect keeper.put("{path}/extras/{date}", `{"cups":25}`).status() == 204
-  }
-
-  if rng.below(7) == 0 {
-    ordered = 0
-    expect keeper.put("{path}/pauses/{date}", "\{\"last_day\":\"{date}\"}").status() == 204
-  }
-
-  if rng.below(7) == 0 {
-    stall.storage = rng.below(40)
-    expect keeper.put("{path}/storage", "\{\"storage\":{stall.storage}}").status() == 204
-  }
-
-  ordered
-}
-
-fn run_round(edit model: List<ModelStall>, edit in_stock: Int, orders: [Int], day: Int) {
-  shares = deal(edit in_stock, orders)
-  room = List.filled_by(model.size, i => if orders[i] == 0 {
-    0
-  } else {
-    max(model[i].storage - shares[i], 0)
-  })
-
-  free = deal(edit in_stock, List.filled_by(model.size, i => min(model[i].owed().0, room[i])))
-  rest =
-    deal(edit in_stock, List.filled_by(model.size, i => min(model[i].owed().1, room[i] - free[i])))
-
-  expect scenes.send_today().int_at("left_in_stock") == in_stock
-  for i, edit stall in model {
-    listed = stall.real.keeper.get("/deliveries?date={march(day)}")
-    expect listed.int_at("items.size") == min(orders[i], 1)
-    if orders[i] == 0 { continue }
-    sent = shares[i] + free[i] + rest[i]
-    expect listed.int_at("items.0.sent") == sent and listed.int_at("items.0.free_makeup") == free[i]
-    stall.deliveries.push(ModelDelivery {
-      day,
-      ordered: orders[i],
-      sent,
-      free: free[i],
-      sound: sent,
-    })
-  }
-}
-
-// Counts a delivery, or counts it again, with a few more or fewer sound cups.
-fn count_one(edit rng: Rng, edit stall: ModelStall, at: Int) {
-  before = copy stall.deliveries[at]
-  sound = max(before.sound + 2 - rng.below(9), 0)
-  stall.deliveries[at] = ModelDelivery { ..before, sound, is_counted: true }
-  is_possible = sound <= before.sent
-    and sound <= stall.deliveries[at].paid_for() + before.free
-    and stall.owed().0 >= 0
-    and stall.owed().1 >= 0
-
-  reply = scenes.count_cups(before.day, stall.real, sound, broken: max(before.sent - sound, 0) / 2)
-  expect reply.status() == if is_possible { 204 } else { 409 }
-  if not is_possible { stall.deliveries[at] = before }
-}
-
-fn bill_last_week(edit model: List<ModelStall>, today: Int) {
-  expect scenes.bill(today - 7).status() == 201
-  for edit stall in model {
-    var amounts = List<units.Money>()
-    for edit each in stall.deliveries {
-      if each.day >= today or not each.is_counted or each.billed is not none { continue }
-      each.billed = each.paid_for()
-      amounts.push(units.Money.units(150 * each.paid_for()))
-    }
-
-    listed = stall.real.keeper.get("/bills?week={march(today - 7)}")
-    expect listed.int_at("items.size") == min(amounts.size, 1)
-    if not amounts.is_empty() { expect listed.json_at("items.0.amount") == "{amounts.sum()}" }
-  }
+  for monday in [14, 0, 7] { day.add(:bill(monday)) }
+  all + [day]
 }
 
 test "the server agrees with a plain model" (seed: u64) {
   set_time_limit(5m)
   with_server(() => {
-    var rng = random.new(seed), in_stock = 0, model = List<ModelStall>()
-    for (name, daily) in [("ann", 10), ("bo", 10), ("cy", 17)] {
-      model.push(ModelStall { real: scenes.add_daily_stall(name, daily, 25), daily, storage: 25 })
-    }
-
-    for day in 1..=days {
-      fired = rng.below(110)
-      in_stock += fired
-      _ = scenes.fire(fired)
-      var orders = List<Int>()
-      for edit stall in model { orders.push(place_order(edit rng, edit stall, day)) }
-      if rng.below(7) == 0 {
-        _ = scenes.send_today()
-        expect office().delete("/rounds/{march(day)}").status() == 204
+    stalls = trade.add_stalls()
+    for today, day in random_days(seed) {
+      for (step, status) in day.steps {
+        expect (step, trade.take_step(stalls, today, step).status()) == (step, status)
       }
 
-      run_round(edit model, edit in_stock, orders, day)
-      for edit stall in model {
-        size = stall.deliveries.size
-        if size > 0 { count_one(edit rng, edit stall, size - 1) }
-        if size > 0 and rng.below(2) == 0 { count_one(edit rng, edit stall, rng.below(size)) }
-        expect scenes.owed_to(stall.real) == stall.owed()
+      // The office looks every other day, and the stalls take turns in between.
+      viewer: Int? = if today % 2 == 0 { none } else { today / 2 % 3 }
+      client = viewer.map(stall => stalls[stall].keeper) else office()
+      for (path, body) in day.model.pages(viewer) {
+        expect (path, client.get(path).body) == (path, body)
       }
 
       scenes.pass_days(1)
-      if day % 7 == 0 {
-        bill_last_week(edit model, day + 1)
+      if today % 7 == 6 {
         kill()
         start([])
       }
     }
   })
+}
+
+// Agreeing with the model would show little if the random trade were tame.
+test "the random trade has the hard cases" {
+  var met = Map<Text, Int>()
+  for seed in 0..20 {
+    var last_billed = 0
+    for day in random_days(u64(seed)) {
+      for (step, status) in day.steps {
+        match (step, status) {
+          (:bill(monday), 201) => {
+            if monday < last_billed { met.increment("a week billed out of order") }
+            last_billed = monday
+          }
+          (:pause(_, first, some(last)), 204) if last > first + 1 => met.increment("a long pause")
+          (:recall, 204) => met.increment("a recall")
+          (:recall, 409) => met.increment("a refused recall")
+          (:count(_, _, _, _), 409) => met.increment("a refused count")
+          else => {}
+        }
+      }
+
+      model = day.model
+      sent = model.deliveries.filter(each => each.day == model.today)
+      if not model.rounds.has(model.today) and model.today < days { met.increment("a day off") }
+      if model.in_stock > 0 and sent.any(each => each.share < each.ordered) {
+        met.increment("cups held back")
+      }
+
+      if sent.count(each => each.free > 0 and each.chargeable == 0 and model.owed(each.stall).0 > 0)
+          > 1 {
+        met.increment("too few free cups for two stalls")
+      }
+
+      if sent.any(each => each.arrived() < each.free) { met.increment("broken free cups") }
+    }
+  }
+
+  expect met.size == 9 and met.all((_, times) => times >= 3)
 }
 
 test "dates at the ends of the calendar are answered or refused, and never a server error" {

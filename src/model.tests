@@ -1,0 +1,358 @@
+// A plain model of the cooperative, written from NOTES.md and README.md. It calls none of the
+// server's code and keeps no balances: it works out what's owed from all of the deliveries each
+// time. Day 0 is Monday 2027-03-01, and stalls are numbered from 0.
+import json { Json }
+import time { Date }
+
+pub type Kind = changes | extras
+
+pub type Step =
+  | set_pattern(stall: Int, cups: List<Int>)
+  | set_price(stall: Int, cents: Int)
+  | set_storage(stall: Int, cups: Int)
+  | adjust(stall: Int, kind: Kind, day: Int, cups: Int)
+  | unadjust(stall: Int, kind: Kind, day: Int)
+  | pause(stall: Int, first: Int, last: Int?)
+  | unpause(stall: Int, first: Int)
+  | fire(cups: Int)
+  | take_stock(cups: Int)
+  | send(at_most: Int?)
+  | recall
+  | count(stall: Int, day: Int, sound: Int, broken: Int)
+  | bill(monday: Int)
+
+pub const names: List<Text> = ["ann", "bo", "cy"]
+
+pub const weekdays: List<Text> = [
+  "monday", "tuesday", "wednesday", "thursday", "friday", "saturday", "sunday",
+]
+
+pub fn date_of(day: Int) -> Date {
+  Date { year: 2027, month: 3, day: 1 }.plus_days(day) else panic("it's within a year")
+}
+
+pub type Money = Decimal(2)
+
+data Stall {
+  pattern: List<Int> = [0, 0, 0, 0, 0, 0, 0],
+  cents: Int = 150,
+  storage: Int = 25,
+  adjustments: Map<(Kind, Int), Int> = Map(),
+  pauses: Map<Int, Int?> = Map(),
+}
+
+fn Stall.is_paused(self, day: Int) -> Bool {
+  @pauses.any((first, last) => first <= day <= (last else day))
+}
+
+fn Stall.order(self, day: Int) -> Int {
+  if @is_paused(day) { return 0 }
+  usual = @adjustments.get((:changes, day)) else @pattern[day % 7]
+  usual + (@adjustments.get((:extras, day)) else 0)
+}
+
+pub data Delivery {
+  day: Int,
+  stall: Int,
+  cents: Int,
+  ordered: Int,
+  share: Int,
+  free: Int,
+  chargeable: Int,
+  sound: Int? = none,
+  broken: Int? = none,
+  billed: Int? = none,
+  bill: Int? = none,
+}
+
+pub fn Delivery.sent(self) -> Int { @share + @free + @chargeable }
+pub fn Delivery.arrived(self) -> Int { @sound else @sent() }
+fn Delivery.paid_for(self) -> Int { @billed else max(@arrived() - @free, 0) }
+
+data Bill { monday: Int, stall: Int }
+
+pub data Model {
+  today: Int = 0,
+  stalls: List<Stall> = [Stall {}, Stall {}, Stall {}],
+  in_stock: Int = 0,
+  rounds: Set<Int> = Set(),
+  deliveries: List<Delivery> = [],
+  billed_weeks: Set<Int> = Set(),
+  bills: List<Bill> = [],
+}
+
+// The free and the chargeable cups that a stall is owed.
+pub fn Model.owed(self, stall: Int) -> (Int, Int) {
+  own = @deliveries.filter(each => each.stall == stall)
+  (
+    own.sum(each => each.paid_for() - each.arrived()),
+    own.sum(each => each.ordered - each.paid_for()),
+  )
+}
+
+pub fn Model.ordered_today(self) -> Int { @stalls.sum(stall => stall.order(@today)) }
+pub fn Model.pauses_of(self, stall: Int) -> List<Int> { @stalls[stall].pauses.keys() }
+
+// ## Steps
+
+// Returns the status that the server should give. A step that's refused changes nothing.
+pub fn Model.apply(edit self, step: Step) -> Int {
+  var after = copy self
+  status = after.attempt(step)
+  if status >= 400 { return status }
+  for stall in 0..names.size {
+    (free, chargeable) = after.owed(stall)
+    if free < 0 or chargeable < 0 { return 409 }
+  }
+
+  self = after
+  status
+}
+
+fn Model.attempt(edit self, step: Step) -> Int {
+  match step {
+    :set_pattern(stall, cups) => @stalls[stall].pattern = cups
+    :set_price(stall, cents) => @stalls[stall].cents = cents
+    :set_storage(stall, cups) => @stalls[stall].storage = cups
+    :adjust(stall, kind, day, cups) => {
+      if @is_too_late(day) or @stalls[stall].is_paused(day) { return 409 }
+      @stalls[stall].adjustments[(kind, day)] = cups
+    }
+    :unadjust(stall, kind, day) => {
+      if @is_too_late(day) { return 409 }
+      _ = @stalls[stall].adjustments.swap_remove((kind, day)) else return 404
+    }
+    :pause(stall, first, last) => {
+      if first < @today and not @stalls[stall].pauses.has(first) { return 409 }
+      @stalls[stall].pauses[first] = last
+      if @find(stall, @today) is not none and @stalls[stall].is_paused(@today) { return 409 }
+    }
+    :unpause(stall, first) => _ = @stalls[stall].pauses.swap_remove(first) else return 404
+    :fire(cups) => {
+      @in_stock += cups
+      return 201
+    }
+    :take_stock(cups) => @in_stock = cups
+    :send(at_most) => return @send(at_most)
+    :recall => return @recall()
+    :count(stall, day, sound, broken) => {
+      at = @find(stall, day) else return 404
+      edit counted = @deliveries[at]
+      counted.sound = sound
+      counted.broken = broken
+      if sound + broken > counted.sent() or sound > counted.paid_for() + counted.free { return 409 }
+    }
+    :bill(monday) => return @bill(monday)
+  }
+
+  204
+}
+
+fn Model.is_too_late(self, day: Int) -> Bool { day < @today or @rounds.has(day) }
+
+fn Model.find(self, stall: Int, day: Int) -> Int? {
+  @deliveries.find_where(each => each.stall == stall and each.day == day)
+}
+
+// Hands out one cup at a time, to whoever is furthest below their exact proportion.
+fn deal(edit supply: Int, wants: [Int]) -> List<Int> {
+  dealt = min(supply, wants.sum())
+  var given = List.filled(wants.size, 0)
+  for _ in 0..dealt {
+    gaps = List.filled_by(wants.size, i => given[i] * wants.sum() - dealt * wants[i])
+    given[gaps.find_min_by(gap => gap) else panic("there are stalls")] += 1
+  }
+
+  supply -= dealt
+  given
+}
+
+fn Model.send(edit self, at_most: Int?) -> Int {
+  if @rounds.has(@today) { return 409 }
+  @rounds.add(@today)
+
+  var supply = min(@in_stock, at_most else @in_stock)
+  orders = @stalls.map(stall => stall.order(@today))
+  shares = deal(edit supply, orders)
+  room = List.filled_by(names.size, i => if orders[i] == 0 {
+    0
+  } else {
+    max(@stalls[i].storage - shares[i], 0)
+  })
+
+  free = deal(edit supply, List.filled_by(names.size, i => min(@owed(i).0, room[i])))
+  rest = deal(edit supply, List.filled_by(names.size, i => min(@owed(i).1, room[i] - free[i])))
+
+  for stall, ordered in orders {
+    if ordered == 0 { continue }
+    @in_stock -= shares[stall] + free[stall] + rest[stall]
+    @deliveries.push(Delivery {
+      day: @today,
+      stall,
+      cents: @stalls[stall].cents,
+      ordered,
+      share: shares[stall],
+      free: free[stall],
+      chargeable: rest[stall],
+    })
+  }
+
+  201
+}
+
+fn Model.recall(edit self) -> Int {
+  today = @today
+  if not @rounds.has(today) { return 404 }
+  recalled = @deliveries.filter(each => each.day == today)
+  if recalled.any(each => each.sound is not none) { return 409 }
+  @in_stock += recalled.sum(each => each.sent())
+  @deliveries.retain(each => each.day != today)
+  @rounds.retain(day => day != today)
+  204
+}
+
+fn Model.bill(edit self, monday: Int) -> Int {
+  if @today < monday + 7 or @billed_weeks.has(monday) { return 409 }
+  @billed_weeks.add(monday)
+  for stall in 0..names.size {
+    id = @bills.size + 1
+    for edit each in @deliveries {
+      own_monday = each.day - each.day % 7
+      is_due = own_monday <= monday and @billed_weeks.has(own_monday)
+      if each.stall == stall and is_due and each.sound is not none and each.bill is none {
+        each.billed = each.paid_for()
+        each.bill = id
+      }
+    }
+
+    if @deliveries.any(each => each.bill == id) { @bills.push(Bill { monday, stall }) }
+  }
+
+  201
+}
+
+// ## What the server should show
+
+// Returns some paths, each with the body that it should have for this stall, or else for the
+// office.
+pub fn Model.pages(self, viewer: Int?) -> List<(Text, Text)> {
+  seen = [0, 1, 2].filter(stall => stall == (viewer else stall))
+  ids = List.filled_by(@bills.size, i => i + 1).filter(id => seen.has(@bills[id - 1].stall))
+  var pages: List<(Text, Text)> = [
+    ("/owed", page(seen.map(stall => @owed_json(stall)))),
+    (
+      "/deliveries",
+      page(@deliveries.filter(each => seen.has(each.stall)).map(each => each.json())),
+    ),
+    ("/bills", page(ids.map(id => @bill_json(id)))),
+  ]
+
+  if ids.last() is some(id) { pages.push(("/bills/{id}", @full_bill_json(id))) }
+  for day in [@today, @today + 2] {
+    pages.push(("/order-lines/{date_of(day)}", @order_lines_json(day, seen)))
+  }
+
+  pages.push(match viewer {
+    some(stall) => ("/stalls/{stall + 1}/pattern", pattern_json(@stalls[stall].pattern))
+    none => ("/stock", json.object().put("cups", @in_stock).finish())
+  })
+
+  pages
+}
+
+pub fn pattern_json(cups: [Int]) -> Text {
+  json.encode(Map.of_pairs(List.filled_by(7, i => (copy weekdays[i], cups[i]))))
+}
+
+fn page(items: [Text]) -> Text { "\{\"items\":[{items.join(",")}]}" }
+
+fn Model.owed_json(self, stall: Int) -> Text {
+  on_the_way = @deliveries.filter(each => each.stall == stall and each.sound is none)
+  json.object()
+    .put("stall_id", stall + 1)
+    .put("stall", names[stall])
+    .put("free", @owed(stall).0)
+    .put("chargeable", @owed(stall).1)
+    .put("on_the_way", on_the_way.sum(each => each.free + each.chargeable))
+    .finish()
+}
+
+data ShownDelivery is Json {
+  date: Date,
+  stall_id: Int,
+  stall: Text,
+  ordered: Int,
+  share: Int,
+  free_makeup: Int,
+  chargeable_makeup: Int,
+  sent: Int,
+  awaits_count: Bool,
+  sound: Int?,
+  broken: Int?,
+  counted_by: Int?,
+  billed: Int?,
+}
+
+// The office does the counting, and its account is the first.
+fn Delivery.json(self) -> Text {
+  json.encode(ShownDelivery {
+    date: date_of(@day),
+    stall_id: @stall + 1,
+    stall: names[@stall],
+    ordered: @ordered,
+    share: @share,
+    free_makeup: @free,
+    chargeable_makeup: @chargeable,
+    sent: @sent(),
+    awaits_count: @sound is none and @sent() > 0,
+    sound: @sound,
+    broken: @broken,
+    counted_by: @sound.map(_ => 1),
+    billed: @billed,
+  })
+}
+
+fn Model.bill_json(self, id: Int) -> Text {
+  (bill, lines) = (@bills[id - 1], @deliveries.filter(each => each.bill == id))
+  json.object()
+    .put("id", id)
+    .put("week", date_of(bill.monday))
+    .put("stall_id", bill.stall + 1)
+    .put("stall", names[bill.stall])
+    .put("cups", lines.sum(each => each.paid_for()))
+    .put("amount", Money.units(lines.sum(each => each.paid_for() * each.cents)))
+    .finish()
+}
+
+fn Model.full_bill_json(self, id: Int) -> Text {
+  lines = @deliveries.filter(each => each.bill == id).map(each => {
+    json.object()
+      .put("date", date_of(each.day))
+      .put("cups", each.paid_for())
+      .put("price", Money.units(each.cents))
+      .put("amount", Money.units(each.paid_for() * each.cents))
+      .finish()
+  })
+
+  "\{\"bill\":{@bill_json(id)},\"lines\":[{lines.join(",")}]}"
+}
+
+data OrderLine is Json { stall_id: Int, stall: Text, cups: Int }
+
+fn Model.order_lines_json(self, day: Int, seen: [Int]) -> Text {
+  all = seen.map(stall => OrderLine {
+    stall_id: stall + 1,
+    stall: names[stall],
+    cups: if @rounds.has(day) {
+      @find(stall, day).map(at => @deliveries[at].ordered) else 0
+    } else {
+      @stalls[stall].order(day)
+    },
+  })
+
+  json.object()
+    .put("date", date_of(day))
+    .put("cups", all.sum(line => line.cups))
+    .put("lines", all.filter(line => line.cups > 0))
+    .finish()
+}

@@ -1,0 +1,94 @@
+// Makes up steps for the model, and takes them on the server.
+import json
+import random { Rng }
+import server/scenarios { Reply }
+import ./model { Kind, Model, Money, Step, date_of }
+import ./scenes { TestStall, office }
+
+// ## Random steps
+
+// Some days have no order, and some have more than the stall can store.
+pub fn any_pattern(edit rng: Rng, stall: Int) -> Step {
+  :set_pattern(stall, List.filled_by(7, _ => [0, 5, 10, 10, 17, 30][rng.below(6)]))
+}
+
+// Something that a stall says, or a new price. Its date may have passed.
+pub fn any_order(edit rng: Rng, model: Model) -> Step {
+  stall = rng.below(3)
+  (day, kind) = (model.today + [-1, 0, 0, 0, 1, 2][rng.below(6)], Kind.all[rng.below(2)])
+  first = rng.choice(model.pauses_of(stall)) else day
+  match rng.below(12) {
+    0 => any_pattern(edit rng, stall)
+    1 => :set_price(stall, rng.below(300))
+    2 => :set_storage(stall, rng.below(45))
+    3 | 4 => :unadjust(stall, kind, day)
+    5 => :pause(stall, day, if rng.below(6) == 0 { none } else { day + rng.below(4) })
+    6 => :pause(stall, first, max(first, day))
+    7 => :unpause(stall, first)
+    else => :adjust(stall, kind, day, rng.below(25))
+  }
+}
+
+// Counts a delivery, or counts it again, with a few more or fewer sound cups. Now and then nearly
+// all of them break.
+pub fn any_count(edit rng: Rng, delivery: model.Delivery) -> Step {
+  sound = if rng.below(10) == 0 {
+    rng.below(3)
+  } else {
+    max(delivery.arrived() + 2 - rng.below(9), 0)
+  }
+
+  :count(delivery.stall, delivery.day, sound, max(delivery.sent() - sound, 0) / 2)
+}
+
+// The office may hold cups back, so that either the orders or the makeup cups run short.
+pub fn any_round(edit rng: Rng, model: Model) -> Step {
+  match rng.below(6) {
+    0 => :send(rng.below(model.ordered_today() + 1))
+    1 | 2 => :send(model.ordered_today() + rng.below(8))
+    else => :send(none)
+  }
+}
+
+// It may be this week's, or one that has been billed.
+pub fn any_bill(edit rng: Rng, model: Model) -> Step { :bill(7 * rng.below(model.today / 7 + 1)) }
+
+// ## Taking them
+
+pub fn add_stalls() -> List<TestStall> {
+  model.names.map(name => scenes.add_stall(name, storage: 25))
+}
+
+pub fn take_step(stalls: [TestStall], today: Int, step: Step) -> Reply {
+  match step {
+    :set_pattern(stall, cups) => stalls[stall].put("pattern", model.pattern_json(cups))
+    :set_price(stall, cents) => office().put(
+      "/stalls/{stalls[stall].id}/price",
+      json.object().put("price", Money.units(cents)).finish(),
+    )
+    :set_storage(stall, cups) =>
+      stalls[stall].put("storage", json.object().put("storage", cups).finish())
+    :adjust(stall, kind, day, cups) =>
+      stalls[stall].put("{kind.name}/{date_of(day)}", cups_json(cups))
+    :unadjust(stall, kind, day) => stalls[stall].delete("{kind.name}/{date_of(day)}")
+    :pause(stall, first, last) => stalls[stall].put(
+      "pauses/{date_of(first)}",
+      json.object().put("last_day", last.map(day => date_of(day))).finish(),
+    )
+    :unpause(stall, first) => stalls[stall].delete("pauses/{date_of(first)}")
+    :fire(cups) => scenes.fire(cups)
+    :take_stock(cups) => office().put("/stock", cups_json(cups))
+    :send(at_most) => office()
+      .post("/rounds", json.object().put("date", date_of(today)).put("at_most", at_most).finish())
+    :recall => office().delete("/rounds/{date_of(today)}")
+    :count(stall, day, sound, broken) => office().put(
+      "/deliveries/{date_of(day)}/{stalls[stall].id}/count",
+      json.object().put("sound", sound).put("broken", broken).finish(),
+    )
+    :bill(monday) => office().post("/bills", json.object().put("week", date_of(monday)).finish())
+  }
+}
+
+fn TestStall.put(self, part: Str, body: Str) -> Reply { @keeper.put("/stalls/{@id}/{part}", body) }
+fn TestStall.delete(self, part: Str) -> Reply { @keeper.delete("/stalls/{@id}/{part}") }
+fn cups_json(cups: Int) -> Text { json.object().put("cups", cups).finish() }
