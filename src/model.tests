@@ -62,14 +62,14 @@ pub data Delivery {
   sound: Int? = none,
   broken: Int? = none,
   billed: Int? = none,
-  bill: Int? = none,
+  billed_in: Int? = none,  // the Monday of its bill's week
 }
 
 pub fn Delivery.sent(self) -> Int { @share + @free + @chargeable }
 pub fn Delivery.arrived(self) -> Int { @sound else @sent() }
 fn Delivery.paid_for(self) -> Int { @billed else max(@arrived() - @free, 0) }
 
-data Bill { monday: Int, stall: Int }
+data Bill { id: Int, monday: Int, stall: Int }
 
 pub data Model {
   today: Int = 0,
@@ -215,20 +215,29 @@ fn Model.bill(edit self, monday: Int) -> Int {
   if @today < monday + 7 or @billed_weeks.has(monday) { return 409 }
   @billed_weeks.add(monday)
   for stall in 0..names.size {
-    id = @bills.size + 1
     for edit each in @deliveries {
       own_monday = each.day - each.day % 7
       is_due = own_monday <= monday and @billed_weeks.has(own_monday)
-      if each.stall == stall and is_due and each.sound is not none and each.bill is none {
+      if each.stall == stall and is_due and each.sound is not none and each.billed is none {
         each.billed = each.paid_for()
-        each.bill = id
+        each.billed_in = monday
       }
     }
 
-    if @deliveries.any(each => each.bill == id) { @bills.push(Bill { monday, stall }) }
+    bill = Bill { id: @bills.size + 1, monday, stall }
+    if not @lines(bill).is_empty() { @bills.push(bill) }
   }
 
   201
+}
+
+fn Model.lines(self, bill: Bill) -> List<Delivery> {
+  @deliveries.filter(each => each.stall == bill.stall and each.billed_in == bill.monday)
+}
+
+// A transaction that loses a race and runs again skips the ids that it had taken.
+pub fn Model.renumber_bills(edit self, ids: [Int]) {
+  for i, edit bill in @bills { bill.id = ids.get(i) else return }
 }
 
 // ## What the server should show
@@ -237,17 +246,17 @@ fn Model.bill(edit self, monday: Int) -> Int {
 // office.
 pub fn Model.pages(self, viewer: Int?) -> List<(Text, Text)> {
   seen = [0, 1, 2].filter(stall => stall == (viewer else stall))
-  ids = List.filled_by(@bills.size, i => i + 1).filter(id => seen.has(@bills[id - 1].stall))
+  bills = @bills.filter(bill => seen.has(bill.stall))
   var pages: List<(Text, Text)> = [
     ("/owed", page(seen.map(stall => @owed_json(stall)))),
     (
       "/deliveries",
       page(@deliveries.filter(each => seen.has(each.stall)).map(each => each.json())),
     ),
-    ("/bills", page(ids.map(id => @bill_json(id)))),
+    ("/bills", page(bills.map(bill => @bill_json(bill)))),
   ]
 
-  if ids.last() is some(id) { pages.push(("/bills/{id}", @full_bill_json(id))) }
+  if bills.last() is some(bill) { pages.push(("/bills/{bill.id}", @full_bill_json(bill))) }
   for day in [@today, @today + 2] {
     pages.push(("/order-lines/{date_of(day)}", @order_lines_json(day, seen)))
   }
@@ -312,10 +321,10 @@ fn Delivery.json(self) -> Text {
   })
 }
 
-fn Model.bill_json(self, id: Int) -> Text {
-  (bill, lines) = (@bills[id - 1], @deliveries.filter(each => each.bill == id))
+fn Model.bill_json(self, bill: Bill) -> Text {
+  lines = @lines(bill)
   json.object()
-    .put("id", id)
+    .put("id", bill.id)
     .put("week", date_of(bill.monday))
     .put("stall_id", bill.stall + 1)
     .put("stall", names[bill.stall])
@@ -324,8 +333,8 @@ fn Model.bill_json(self, id: Int) -> Text {
     .finish()
 }
 
-fn Model.full_bill_json(self, id: Int) -> Text {
-  lines = @deliveries.filter(each => each.bill == id).map(each => {
+fn Model.full_bill_json(self, bill: Bill) -> Text {
+  lines = @lines(bill).map(each => {
     json.object()
       .put("date", date_of(each.day))
       .put("cups", each.paid_for())
@@ -334,7 +343,7 @@ fn Model.full_bill_json(self, id: Int) -> Text {
       .finish()
   })
 
-  "\{\"bill\":{@bill_json(id)},\"lines\":[{lines.join(",")}]}"
+  "\{\"bill\":{@bill_json(bill)},\"lines\":[{lines.join(",")}]}"
 }
 
 data OrderLine is Json { stall_id: Int, stall: Text, cups: Int }
