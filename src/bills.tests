@@ -82,12 +82,15 @@ test "a delivery that's counted late goes on the next bill, and a skipped week k
   })
 }
 
-test "two bookkeepers bill a week once, and breakage reported meanwhile is unbilled or free" {
+test "two bookkeepers bill a week once, and breakage reported meanwhile is unbilled or free" (
+  delays: [scenes.Delay; 3],
+) {
   with_server(() => {
     ann = ann_on_monday()
     _ = count_cups(1, ann, sound: 100, broken: 0)
     pass_days(7)
     statuses = simulate(only: [], () => tasks.map_index(3, i => {
+      scenes.start_after(delays[i])
       if i == 1 { count_cups(1, ann, sound: 90, broken: 10).status() } else { bill(1).status() }
     }))
 

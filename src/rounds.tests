@@ -64,10 +64,11 @@ test "a sent round keeps its order lines, and refuses what comes too late for it
   })
 }
 
-test "a last-minute change either makes the round or is refused" {
+test "a last-minute change either makes the round or is refused" (delays: [scenes.Delay; 2]) {
   with_server(() => {
     ann = add_daily_stall("ann", 100).keeper
     replies = simulate(only: [], () => tasks.map_index(2, i => {
+      scenes.start_after(delays[i])
       if i == 0 { send_today() } else { ann.put("/stalls/1/changes/2027-03-01", `{"cups":70}`) }
     }))
 

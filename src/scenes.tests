@@ -2,6 +2,7 @@
 // simulated network, with a clock that starts on Monday 2027-03-01 at 09:00 UTC.
 import json
 import keys { FakeKeys }
+import tasks
 import time
 import server/db { Schema }
 import server/scenarios { Reply, TestClient, as_user, day, move_clock }
@@ -23,6 +24,12 @@ pub fn with_server_in(time_zone: Str, scene: fn()) {
 }
 
 pub fn pass_days(count: Int) { move_clock(day * count) }
+
+// A request takes about 100 ms of a scene's time. So racers that start after these delays meet at
+// any of each other's statements.
+pub type Delay = Int where 0 <= it <= 150
+
+pub fn start_after(delay: Delay) { _ = tasks.sleep(1ms * delay) }
 
 fn with_token(name: Str, token: Str) -> TestClient {
   as_user(name).with_header("authorization", "Bearer {token}")
