@@ -1,51 +1,22 @@
 #!/usr/bin/env python3
 """Runs the built server with as many stalls as it allows, each with the largest order and price."""
-import datetime
-import decimal
-import json
 import os
-import subprocess
 import time
-import urllib.error
-import urllib.request
+
+import served
+from served import last_week, today
 
 STALLS = 10_000
 CUPS = 1_000_000
 PRICE = 10_000
-TOKEN = "the admin's token for this script"
-
-# In this zone it's now about noon, so the date can't change while the script runs.
-now = datetime.datetime.now(datetime.timezone.utc)
-time_zone = f"Etc/GMT{now.hour - 12:+d}"
-today = now.date()
-last_week = today - datetime.timedelta(days=today.weekday() + 7)
 
 
 def call(method, path, body=None, status=200):
-    request = urllib.request.Request(
-        os.environ["URL"] + path,
-        method=method,
-        data=None if body is None else json.dumps(body, default=str).encode(),
-        headers={"Authorization": f"Bearer {TOKEN}", "Content-Type": "application/json"},
-    )
     began = time.monotonic()
-    try:
-        reply = urllib.request.urlopen(request)
-    except urllib.error.HTTPError as refusal:
-        reply = refusal
-    text = reply.read()
-    print(f"{method} {path}: {reply.status} in {time.monotonic() - began:.2f} s")
-    assert reply.status == status, text
-    return json.loads(text, parse_float=decimal.Decimal) if text else None
-
-
-def wait_until_ready():
-    for _ in range(600):
-        try:
-            return urllib.request.urlopen(os.environ["URL"] + "/healthz")
-        except OSError:
-            time.sleep(0.1)
-    raise SystemExit("the server didn't start")
+    given, reply = served.send(os.environ["URL"], method, path, body)
+    print(f"{method} {path}: {given} in {time.monotonic() - began:.2f} s")
+    assert given == status, reply
+    return reply
 
 
 def add_stalls_and_last_week():
@@ -61,11 +32,10 @@ def add_stalls_and_last_week():
           (date, stall_id, price, storage, ordered, share, free_makeup, chargeable_makeup, sound, broken)
         select date, id, price, storage, {2 * CUPS}, {2 * CUPS}, 0, 0, {2 * CUPS}, 0 from round, stall;
         """
-    subprocess.run(["psql", "-q", os.environ["DATABASE_URL"], "-c", statements], check=True)
+    served.run_sql(statements)
 
 
 def check():
-    wait_until_ready()
     add_stalls_and_last_week()
     call("POST", "/stalls", {"name": "one more", "price": 1, "storage": 1}, 409)
     wanted = STALLS * 2 * CUPS
@@ -88,10 +58,5 @@ def check():
     assert call("GET", "/owed")["items"][0]["free"] == 2 * CUPS
 
 
-settings = {**os.environ, "ADMIN_TOKEN": TOKEN, "TIME_ZONE": time_zone}
-server = subprocess.Popen([os.environ["PROGRAM"]], env=settings)
-try:
+with served.copies(1):
     check()
-finally:
-    server.terminate()
-    server.wait()

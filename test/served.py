@@ -1,0 +1,72 @@
+"""What the scripts share: running the built server, calling it, and reaching its database."""
+import contextlib
+import datetime
+import decimal
+import json
+import os
+import subprocess
+import time
+import urllib.error
+import urllib.request
+
+TOKEN = "the admin's token for this script"
+
+# In this zone it's now about noon, so the date can't change while a script runs.
+now = datetime.datetime.now(datetime.timezone.utc)
+time_zone = f"Etc/GMT{now.hour - 12:+d}"
+today = now.date()
+last_week = today - datetime.timedelta(days=today.weekday() + 7)
+
+
+@contextlib.contextmanager
+def copies(count):
+    """Starts this many servers together, on one database, and gives their addresses."""
+    ports = [int(os.environ["PORT"]) + i for i in range(count)]
+    settings = {**os.environ, "ADMIN_TOKEN": TOKEN, "TIME_ZONE": time_zone}
+    servers = [
+        subprocess.Popen([os.environ["PROGRAM"]], env={**settings, "PORT": str(port)})
+        for port in ports
+    ]
+    try:
+        urls = [f"http://127.0.0.1:{port}" for port in ports]
+        for url in urls:
+            wait_until_ready(url)
+        yield urls
+    finally:
+        for server in servers:
+            server.terminate()
+        for server in servers:
+            server.wait()
+
+
+def wait_until_ready(url):
+    for _ in range(600):
+        try:
+            return urllib.request.urlopen(url + "/healthz")
+        except OSError:
+            time.sleep(0.1)
+    raise SystemExit("the server didn't start")
+
+
+def send(url, method, path, body=None, headers=None):
+    """Calls as the office, and returns the reply's status and its JSON."""
+    request = urllib.request.Request(
+        url + path,
+        method=method,
+        data=None if body is None else json.dumps(body, default=str).encode(),
+        headers={
+            "Authorization": f"Bearer {TOKEN}",
+            "Content-Type": "application/json",
+            **(headers or {}),
+        },
+    )
+    try:
+        reply = urllib.request.urlopen(request)
+    except urllib.error.HTTPError as refusal:
+        reply = refusal
+    text = reply.read()
+    return reply.status, json.loads(text, parse_float=decimal.Decimal) if text else None
+
+
+def run_sql(statements):
+    subprocess.run(["psql", "-q", os.environ["DATABASE_URL"], "-c", statements], check=True)
