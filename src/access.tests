@@ -73,11 +73,14 @@ test "each route refuses strangers, and the roles that it isn't for" {
 // Gives a stall one of everything, including a week of its own that's been billed.
 fn set_up_stall(name: Str) -> Customer {
   stall = add_stall(name)
+  index = access_test.names.find_where(each => each == name) else panic("it's a customer's name")
   for role in ["carrier", "bookkeeper", "office"] { _ = add_account("a {role}", role) }
   week = scenes.today()
 
-  // Its pattern has no Monday, or the round in the next stall's set-up would serve it too.
-  _ = stall.keeper.put("/stalls/{stall.id}/pattern", `{"friday":100}`)
+  // Its pattern has no Monday, or the round in the next stall's set-up would serve it too. A
+  // pattern has no text, so a leak of it is known by a long number that's only this stall's.
+  pattern = json.object().put("friday", 100).put("sunday", [731_947, 836_676][index]).finish()
+  _ = stall.keeper.put("/stalls/{stall.id}/pattern", pattern)
   _ = stall.keeper.put("/stalls/{stall.id}/changes/{week}", `{"cups":100}`)
   _ = scenes.fire(10_000)
   _ = scenes.send_today()
@@ -88,8 +91,7 @@ fn set_up_stall(name: Str) -> Customer {
   _ = office().post("/bills", json.object().put("week", week).finish())
 
   // A page's cursor is made from a date, and one that two stalls had would look like a leak.
-  year =
-    2028 + (access_test.names.find_where(each => each == name) else panic("it's a customer's name"))
+  year = 2028 + index
   for date in ["{year}-06-01", "{year}-06-02"] {
     _ = stall.keeper.put("/stalls/{stall.id}/changes/{date}", `{"cups":5}`)
     _ = stall.keeper.put("/stalls/{stall.id}/extras/{date}", `{"cups":5}`)
