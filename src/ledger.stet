@@ -163,7 +163,6 @@ pub proof fn nothing_is_lost_or_overcharged(owed: Owed, deliveries: [Delivery]) 
   // It's never billed for more than it ordered, however often the same cups are replaced.
   claim deliveries.sum(each => each.billed else 0) <= ordered
 
-  prove deliveries.sum(each => each.billed else 0) <= deliveries.sum(each => each.charged())
   prove ordered == deliveries.sum(each => each.charged()) + owed.chargeable
 }
 

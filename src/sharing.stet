@@ -91,6 +91,7 @@ pub fn share_out(supply: Size, needs: [Need]) -> List<Load> {
     chargeable_makeup: chargeable[i],
   })
 
+  // These say the claims' sums in terms of the lists that were rationed.
   prove loads.sum(load => load.share) == shares.sum()
   prove loads.sum(load => load.free_makeup) == free.sum()
   prove loads.sum(load => load.chargeable_makeup) == chargeable.sum()
