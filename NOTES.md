@@ -17,6 +17,10 @@ SPEC.md is silent on these. Each has the answer that the program gives today.
   ordering, or always orders all that it can store, stays on the list of cups owed.
 - **Which wins on one date?** A pause stops everything. Otherwise a change replaces the pattern, and a
   festival extra is added to either.
+- **May a stocktake find more cups than were fired?** Yes. The office's count of the yard is believed,
+  and the difference is saved as a correction. Rule 6 counts those cups as fired.
+- **May a stall work out anything about the others?** Only in total. Stalls and bills are numbered in
+  order, so it can tell roughly how many there are, and a short share depends on what they all ordered.
 - **Is there more than one kind of cup?** No. There's one kind, with a price for each stall.
 
 ## Rules that must always hold
@@ -45,4 +49,6 @@ SPEC.md is silent on these. Each has the answer that the program gives today.
 - Any carrier sees and may count any delivery, and sees no prices or bills.
 - A week is billed once, and weeks may be billed in any order. A stall with no counted delivery gets no
   bill, and one whose cups were all free or broken gets a bill for nothing.
+- A delivery that's counted after its week was billed goes on the next bill for a later week.
+- Bills' numbers may have gaps.
 - Stalls and accounts are never deleted. A stall leaves by a pause with no end.

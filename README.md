@@ -10,7 +10,9 @@ Postgres 14 or later has to be installed. This serves http://127.0.0.1:8080, on 
     stet run
 
 `stet release` builds it for the database that `DATABASE_URL` names. `TIME_ZONE` decides which date is
-today, and is UTC if it isn't set. `HOST` and `PORT` say where to listen.
+today, and is UTC if it isn't set. `HOST` and `PORT` say where to listen. Any number of copies can share
+the database. But stop a build from before the migration `create_stocktake` before you start a later
+one, since the database will then refuse its rounds and stocktakes.
 
 Here is a wet day, from another shell with the same two settings. The stall orders 100 cups, only 80
 are fired, and 5 of those break, so 25 are owed.
@@ -72,24 +74,57 @@ from a new token. There can be 10,000 stalls, each with up to a million cups in 
 10,000.00 a cup.
 
 ## What's proved, and what's tested
-These are proved of the functions that decide them, for every call that returns:
-- A change overrides the pattern, an extra adds to either, and a paused stall orders nothing.
-- A round takes no more cups than it's given, and sends no stall more than it ordered or is owed.
+### Proved
+These hold of the functions that decide them, for every call that returns:
+- A stall orders its pattern's cups for the date's weekday. A change overrides that, an extra adds to
+  either, and a paused stall orders nothing.
+- A round takes no more cups than it's given, and sends no stall more than it ordered or is owed. A
+  stall that ordered nothing is sent nothing.
 - Makeup cups never push a delivery beyond the stall's storage.
-- Orders come before makeup, and a short share is less than one cup from its exact proportion. Cups are
-  only left over once each stall that ordered has all that it's owed or can store.
+- Orders come first, then free replacements, and then other shortages. Whichever runs short, each
+  stall's part is less than one cup from its exact proportion. For makeup, that's a proportion of what's
+  owed and fits. Cups are only left over once each stall that ordered has all that it's owed or can store.
 - Sending, counting or recalling a delivery loses no cup. Each one that's short or broken is owed. It's
   owed free if it had been billed. If fewer sound cups arrive than there were free replacements, the
   rest of those are still owed free.
-- A bill charges for exactly the sound cups that aren't free replacements and haven't been billed, and
-  leaves none of them for a second bill.
+- A count is only refused if it has more cups than were sent, more sound cups than were billed or free,
+  or finds cups that are no longer owed. A recall is only refused after a count, or if the shortage
+  that it would undo is no longer owed.
+- A bill charges for exactly the sound cups that aren't free replacements and haven't been billed, each
+  at its delivery's price. It marks each delivery with those cups, leaves none for a second bill, and
+  changes nothing else about it.
+- If a stall's cups owed agree with all of its deliveries, then each cup that it ordered has arrived
+  sound, is on its way or is owed, and it has never been billed for more than it ordered.
 
-The database checks on every write that makeup fits the storage, that the stock and the cups owed aren't
-negative, that only sound cups are billed and only once, and that a bill adds up and never changes.
+The proofs stop at those functions. They say nothing of the SQL that loads and saves their rows. The
+compiler checks that only their own routes reach the firings and the stocktakes, and that no statement
+names the table of sums that the cups owed are checked against.
 
-The rest is only tested: loading and saving the rows that those functions work on, finding a date's
-weekday, pause, change and extra, choosing a week's deliveries, how scarce makeup cups are shared, who may
-do what, and requests that race or are repeated. The tests compare the server with a plain model over
-weeks of random trade, and test/largest.py runs the built server with 10,000 stalls.
+### Checked by the database
+These aren't proved. Postgres checks them by the end of each transaction, and a route that broke one
+would get 500 and save nothing:
+- Each stall's free and chargeable cups owed agree with all of its deliveries, and aren't negative.
+  Triggers keep the sums, by their own copy of the ledger's equations.
+- The stock is the cups fired, plus the stocktakes' corrections, less the cups in all deliveries, and
+  isn't negative.
+- Makeup fits the storage that's saved with the delivery, and a count fits what was sent.
+- Only sound cups are billed, only once, and only to their own stall. A bill adds up and never changes.
+
+### Only tested
+- Finding a date's pause, change and extra, and that a change leaves the pattern alone.
+- That a round is given the right stock, orders, storage and prices, and who gets an odd cup.
+- Choosing a week's deliveries, and what each reply shows.
+- Who may do what, and that stalls are kept apart.
+- Requests that race or are repeated.
+
+| Test | What it does |
+|-|-|
+| src/main.tests | Compares the server with a plain model, src/model.tests, over 24 days of random trade |
+| src/races.tests | Sends random steps three at a time, and looks for an order of them that the model agrees with |
+| src/database.tests | Sends the database writes that break its rules, and migrates the first release's rows |
+| src/access.tests | Calls every route as each role and as another stall, and searches for a server error |
+| src/privacy.tests | Changes a stall's orders, counts or price, and expects the same replies to another stall. Carriers can't tell its price or what it means to order |
+| test/two_copies.py | Races rounds, recalls, changes, firings, counts and bills on two real copies of the server |
+| test/largest.py | Runs the built server with 10,000 stalls |
 
 NOTES.md has the open questions and the smaller rules.
