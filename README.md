@@ -87,7 +87,7 @@ These hold of the functions that decide them, for every call that returns:
 - Sending, counting or recalling a delivery loses no cup. Each one that's short or broken is owed. It's
   owed free if it had been billed. If fewer sound cups arrive than there were free replacements, the
   rest of those are still owed free.
-- A count is only refused if it has more cups than were sent, more sound cups than were billed or free,
+- A count is only refused if it has more cups than were sent, has sound cups that its bill missed,
   or finds cups that are no longer owed. A recall is only refused after a count, or if the shortage
   that it would undo is no longer owed.
 - A bill charges for exactly the sound cups that aren't free replacements and haven't been billed, each
@@ -123,7 +123,7 @@ would get 500 and save nothing:
 | src/races.tests | Sends random steps three at a time, and looks for an order of them that the model agrees with |
 | src/database.tests | Sends the database writes that break its rules, and migrates the first release's rows |
 | src/access.tests | Calls every route as each role and as another stall, and searches for a server error |
-| src/privacy.tests | Changes a stall's orders, counts or price, and expects the same replies to another stall. Carriers can't tell its price or what it means to order |
+| src/privacy.tests | Changes a stall's orders, counts or price, and expects the same replies to another stall, if there are enough cups for both. Carriers can't tell its price or what it means to order |
 | test/two_copies.py | Races rounds, recalls, changes, firings, counts and bills on two real copies of the server |
 | test/largest.py | Runs the built server with 10,000 stalls |
 
