@@ -1,6 +1,10 @@
 import keys
 import tasks
+import server/db { Schema }
 import server/scenarios
+import server/test_db
+import ./database
+import ./main
 import ./scenes {
   TestStall, add_account, add_daily_stall, bill, count_cups, fire, office, owed_to, pass_days,
   send_today, with_server,
@@ -99,5 +103,33 @@ test "two bookkeepers bill a week once, and breakage reported meanwhile is unbil
     expect bills.int_at("items.size") == 1
     outcome = (bills.int_at("items.0.cups"), owed_to(ann))
     expect outcome == (100, (10, 0)) or outcome == (90, (0, 10))
+  })
+}
+
+// Each of 500 stalls had 100 sound cups last Monday.
+const many_stalls: Sql = """
+  insert into stall (name, price, storage) select 'stall', 1, 100 from generate_series(1, 500);
+  with fired as (insert into firing (date, cups) values ('2027-02-22', 50000)),
+    sent as (insert into round values ('2027-02-22', 50000))
+  insert into delivery
+    (date, stall_id, price, storage, ordered, share, free_makeup, chargeable_makeup, sound, broken)
+  select '2027-02-22', id, 1, 100, 100, 100, 0, 0, 100, 0 from stall
+  """
+
+// A scene's database is as slow to answer as one that's far away, so a few stalls stand for many.
+test "the bills are made while a carrier goes on counting" {
+  set_time_limit(5m)
+  test_db.run(main.main, database.Migrations.steps, inserts: [many_stalls], () => {
+    _ = tasks.map_index(2, i => if i == 0 {
+      expect office().post("/bills", `{"week":"2027-02-22"}`).body
+        == `{"week":"2027-02-22","bills":500,"cups":50000,"amount":50000.00,"awaiting_count":0}`
+    } else {
+      for _ in 0..300 {
+        if office().get("/bills?limit=1").int_at("items.size") > 0 { break }
+        counted = office().put("/deliveries/2027-02-22/500/count", `{"sound":100,"broken":0}`)
+        expect counted.status() == 204
+        _ = tasks.sleep(1s)
+      }
+    })
   })
 }
