@@ -71,7 +71,8 @@ stall reaches only its own rows.
 A list has up to 500 `items`, and a `next` to pass as `?after=`. A refusal has an `error`, and a 409 has
 a `code` too. A write that's sent again with the same `Idempotency-Key` header is only done once, apart
 from a new token. There can be 10,000 stalls, each with up to a million cups in an order, at up to
-10,000.00 a cup.
+10,000.00 a cup. Other writes may have to wait while a round is sent or the bills are made, which is a
+few seconds with that many stalls.
 
 ## What's proved, and what's tested
 ### Proved
@@ -126,5 +127,6 @@ would get 500 and save nothing:
 | src/privacy.tests | Changes a stall's orders, counts or price, and expects the same replies to another stall, if there are enough cups for both. Carriers can't tell its price or what it means to order |
 | test/two_copies.py | Races rounds, recalls, changes, firings, counts and bills on two real copies of the server |
 | test/largest.py | Runs the built server with 10,000 stalls |
+| test/busy.py | Sends a round, recalls it and makes the bills for 10,000 stalls, while others keep writing |
 
 NOTES.md has the open questions and the smaller rules.

@@ -8,6 +8,7 @@ pub data Item { date: Date, price: Price, delivery: Delivery }
 pub Item is Row
 
 pub data Total { cups: Int, amount: Money }
+pub Total is Row
 
 // The cups that a new bill may charge for: the sound ones, less the free replacements, and none at
 // all if they've been billed before.

@@ -14,7 +14,7 @@ import ./stalls { Paging }
 import ./units { Money, Price }
 
 pub fn add_routes(edit router: http.Router<Text>) {
-  // This takes about a second for each thousand stalls.
+  // This takes about a second for each 3,000 stalls.
   router.with(http.Options { time_limit: 5m }, slow => slow.change("POST /bills", bill_week))
   router.query("GET /bills", list_bills)
   router.query("GET /bills/:id", show_bill)
@@ -28,6 +28,10 @@ data Week is Json { week: Date }
 data BilledWeek is Json { week: Date, bills: Int, cups: Int, amount: Money, awaiting_count: Int }
 
 data Unbilled is Row { stall_id: Int, item: Item }
+data NewBill is Row { stall_id: Int, week: Date, total: Total }
+
+// The cups that one delivery is billed for.
+data Mark { date: Date, stall_id: Int, billed: Int }
 
 fn bill_week(bookkeeper: Bookkeeper, edit tx: Tx, wanted: Week) -> Created<BilledWeek> {
   week = wanted.week
@@ -50,43 +54,44 @@ fn bill_week(bookkeeper: Bookkeeper, edit tx: Tx, wanted: Week) -> Created<Bille
     select * from {due} where sound is not null and bill_id is null order by stall_id, date
     """)
 
-  var totals = List<Total>()
+  var bills = List<NewBill>(), marks = List<Mark>()
   for of_stall in unbilled.chunks_by(each => each.stall_id) {
-    totals.push(
-      bill_stall(edit tx, bookkeeper, week, of_stall[0].stall_id, of_stall.map(each => each.item))
-    )
+    stall_id = of_stall[0].stall_id
+    var items = of_stall.map(each => each.item)
+    bills.push(NewBill { stall_id, week, total: billing.bill(edit items) })
+    for item in items {
+      billed = item.delivery.billed else panic("only counted deliveries were read")
+      marks.push(Mark { date: item.date, stall_id, billed })
+    }
   }
+
+  _ = tx.insert_all(access.bills(bookkeeper), bills)
+  mark_billed(edit tx, bookkeeper, week, marks)
 
   Created(BilledWeek {
     week,
-    bills: totals.size,
-    cups: totals.sum(total => total.cups),
-    amount: totals.sum(total => total.amount),
+    bills: bills.size,
+    cups: bills.sum(bill => bill.total.cups),
+    amount: bills.sum(bill => bill.total.amount),
     awaiting_count: row.required(tx.one<Int>("select count(*) from {due} where awaits_count")),
   })
 }
 
-fn bill_stall(
-  edit tx: Tx,
-  bookkeeper: Bookkeeper,
-  week: Date,
-  stall_id: Int,
-  take items: List<Item>,
-) -> Total {
-  total = billing.bill(edit items)
-  bill_id = row.required(tx.execute_one<Int>("""
-    insert into {access.bills(bookkeeper)} (stall_id, week, cups, amount)
-    values ({stall_id}, {week}, {total.cups}, {total.amount}) returning id
-    """))
-
-  for item in items {
-    tx.must_change("""
-      update {access.deliveries(bookkeeper)} set bill_id = {bill_id}, billed = {item.delivery.billed}
-      where date = {item.date} and stall_id = {stall_id}
-      """)
+// Puts each delivery on its stall's bill for this week. Other writes may be waiting for the bills,
+// so a statement marks many deliveries. It searches its list for each one, so that's kept short.
+fn mark_billed(edit tx: Tx, bookkeeper: Bookkeeper, week: Date, marks: [Mark]) {
+  for date, of_date in marks.group_by(mark => mark.date) {
+    for batch in of_date.chunks(500) {
+      (stall_ids, cups) = (batch.map(mark => mark.stall_id), batch.map(mark => mark.billed))
+      tx.must_change("""
+        update {access.deliveries(bookkeeper)}
+        set billed = ({cups}::bigint[])[array_position({stall_ids}::bigint[], stall_id)],
+          bill_id = (select bill.id from {access.bills(bookkeeper)}
+            where bill.week = {week} and bill.stall_id = delivery.stall_id)
+        where date = {date} and stall_id = any({stall_ids})
+        """)
+    }
   }
-
-  total
 }
 
 // ## Reading them

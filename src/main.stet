@@ -75,6 +75,10 @@ fn main() {
   // Transactions behave as if they ran one at a time, across all copies of the server. So what a
   // handler has checked is still true when it commits.
   var opened = db.open_from_settings(db.all_serializable())
+
+  // A round or a week's bills conflicts with almost any write, so the others have to wait while it
+  // runs. The largest takes a few seconds. A write can wait for half of its own limit of 30 s.
+  opened.max_write_pause = 15s
   opened.migrate<database.Migrations>()
 
   // Up to four cores serve requests. They share what's created above, and the database's

@@ -18,8 +18,12 @@ import ./stock
 import ./units { Cups, ManyCups, Price }
 
 pub fn add_routes(edit router: http.Router<Text>) {
-  router.change("POST /rounds", send_round)
-  router.change("DELETE /rounds/:date", recall_round)
+  // Other writes are only held up for a fifth of the time, so after the bills these may have to
+  // wait for their turn.
+  router.with(http.Options { time_limit: 5m }, slow => {
+    slow.change("POST /rounds", send_round)
+    slow.change("DELETE /rounds/:date", recall_round)
+  })
 }
 
 pub fn is_sent<A>(edit tx: Tx, user: User<A>, date: Date) -> Bool {

@@ -91,3 +91,4 @@ with served.copies(1):
         timed_call("DELETE", f"/rounds/{today}", None, 204)
         billed = timed_call("POST", "/bills", {"week": last_week}, 201)
         assert (billed["bills"], billed["amount"]) == (STALLS, STALLS * 700)
+        assert timed_call("POST", "/rounds", {"date": today}, 201)["sent"] == STALLS * 50
