@@ -32,3 +32,11 @@ test "the office finds a carrier who has left, and shuts them out" {
     expect cal.get("/deliveries").status() == 401
   })
 }
+
+test "the admin's token is a setting, so no route replaces or revokes it" {
+  with_server(() => {
+    expect office().get("/accounts").json_at("items.0") == `{"id":1,"name":"admin","role":"office"}`
+    reply = office().call(each("POST", "DELETE"), "/accounts/1/token", "")
+    expect reply.status() == 409 and reply.text_at("code") == "token_is_a_setting"
+  })
+}
