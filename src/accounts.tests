@@ -40,3 +40,20 @@ test "the admin's token is a setting, so no route replaces or revokes it" {
     expect reply.status() == 409 and reply.text_at("code") == "token_is_a_setting"
   })
 }
+
+test "an account's token stops working exactly when the office is told that it has" {
+  with_server(() => {
+    holders = [office(), add_stall("ann").keeper]
+      + ["carrier", "bookkeeper", "office"].map(role => scenes.add_account("a {role}", role))
+    accounts = office().get("/accounts")
+    expect accounts.int_at("items.size") == holders.size
+
+    chosen = each(0..5)
+    id = accounts.int_at("items.{chosen}.id")
+    is_done = office().call(each("POST", "DELETE"), "/accounts/{id}/token", "").status() < 300
+    expect is_done or chosen == 0
+    for i, holder in holders {
+      expect holder.get("/deliveries").status() == if is_done and i == chosen { 401 } else { 200 }
+    }
+  })
+}

@@ -266,5 +266,15 @@ pub Migrations is db.Schema {
 
     // `only_sound_cups_are_billed` only looks at updates.
     db_rules.on_insert("delivery_starts_unbilled", "delivery", "new.billed is null"),
+
+    // The admin's only token is ADMIN_TOKEN. A stored one would go on working after that's changed.
+    db.step(
+      "admin_has_no_stored_token",
+      """
+        update account set token_hash = null where id = 1;
+        alter table account
+          add constraint admin_has_no_stored_token check (id <> 1 or token_hash is null)
+        """,
+    ),
   ]
 }

@@ -207,3 +207,15 @@ test "the rules take up the rows that the first release saved" {
     expect test_db.rows("select sum(owed_free + owed_chargeable) from stall") == [["0"]]
   })
 }
+
+test "the admin keeps no stored token, even from the first release" {
+  tokens: Sql = """
+    insert into account (name, role) values ('dev', 'office');
+    update account set token_hash = name::bytea
+    """
+  test_db.run(main.main, Migrations.steps[..first_steps], inserts: [tokens], () => {
+    expect test_db.rows("select name from account where token_hash is not null") == [["dev"]]
+    expect objection("update account set token_hash = 'x' where id = 1")
+      .contains("admin_has_no_stored_token")
+  })
+}
