@@ -42,7 +42,8 @@ are fired, and 5 of those break, so 25 are owed.
 
 ## Routes
 Send JSON, with a bearer token. `ADMIN_TOKEN` is the office's, and the office may call every route. A
-stall reaches only its own rows.
+stall reaches only its own rows. No route replaces or revokes `ADMIN_TOKEN`, so to end it, restart every
+copy with another.
 
 | Route | Body or query | Also for |
 |-|-|-|

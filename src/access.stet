@@ -20,7 +20,7 @@ pub Role is Json
 pub Role is Row
 
 // The first migration adds this account, which belongs to the office.
-const admin_id: Str = "1"
+pub const admin_id = 1
 
 // Only a stall's account has a `stall_id`.
 data Account is Row { id: Int, role: Role, stall_id: Int? }
@@ -32,7 +32,7 @@ pub fn sign_in(request: http.SignInRequest, admin_token: keys.Key) -> auth.SignI
   }
 
   if proof is not none {
-    return auth.by_proof_lookup(proof, _ => :found(copy admin_id, Int(Role.office)))
+    return auth.by_proof_lookup(proof, _ => :found("{admin_id}", Int(Role.office)))
   }
 
   auth.by_hash(request.bearer(), hash => {
