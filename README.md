@@ -62,7 +62,7 @@ copy with another.
 | `POST`, `GET /firings` | `cups` that came out sound | |
 | `GET`, `PUT /stock` | `cups` that were counted in the yard | |
 | `POST /rounds` | Today's `date`, and optionally `at_most` cups, to make a firing last | |
-| `DELETE /rounds/:date` | Undoes today's round, if none of it has been counted | |
+| `DELETE /rounds/:date` | Undoes today's round, if none of it has been counted and its shortages are still owed | |
 | `GET /deliveries` | `?date=`, `?stall_id=`, `?awaits_count=` | everyone |
 | `PUT /deliveries/:date/:stall_id/count` | `sound`, `broken` | carrier |
 | `GET /owed` | Each stall's `free` and `chargeable` cups, and the makeup that's `on_the_way` | stall, bookkeeper |
