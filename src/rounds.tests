@@ -1,3 +1,4 @@
+import json
 import keys
 import tasks
 import server/scenarios
@@ -97,5 +98,43 @@ test "recalling a round puts back its cups and what was owed, so that it can be 
     expect send_today().int_at("left_in_stock") == 20
     _ = scenes.count_cups(2, ann, sound: 110, broken: 0)
     expect office().delete("/rounds/2027-03-02").text_at("code") == "already_counted"
+  })
+}
+
+fn take_stock(cups: Int) {
+  expect office().put("/stock", json.object().put("cups", cups).finish()).status() == 204
+}
+
+// Recalls the first day's round, and returns the stock that it leaves.
+fn stock_after_recall() -> Int {
+  expect office().delete("/rounds/2027-03-01").status() == 204
+  office().get("/stock").int_at("cups")
+}
+
+test "cups that a stocktake found in the yard aren't added again when their round is recalled" {
+  with_server(() => {
+    ann = add_daily_stall("ann", 100, storage: 300)
+    _ = fire(100)
+    _ = send_today()
+    take_stock(100)
+    expect stock_after_recall() == 100
+
+    _ = ann.keeper.put("/stalls/1/changes/2027-03-01", `{"cups":200}`)
+    expect send_today().int_at("sent") == 100 and owed_to(ann) == (0, 100)
+    expect stock_after_recall() == 100 and owed_to(ann) == (0, 0)
+  })
+}
+
+test "a recall ignores a stocktake from before its round, but not a later one that found no change" {
+  with_server(() => {
+    _ = add_daily_stall("ann", 100, storage: 300)
+    take_stock(150)
+    _ = send_today()
+    _ = fire(40)
+    expect stock_after_recall() == 190
+
+    expect send_today().int_at("left_in_stock") == 90
+    take_stock(90)
+    expect stock_after_recall() == 90
   })
 }
