@@ -276,5 +276,34 @@ pub Migrations is db.Schema {
           add constraint admin_has_no_stored_token check (id <> 1 or token_hash is null)
         """,
     ),
+
+    // A round keeps the id of the last stocktake before it. An older build only saved their dates,
+    // so its rows go by the age of the transactions that wrote them.
+    db.step(
+      "add_last_stocktake",
+      """
+        create function last_stocktake() returns bigint stable
+          return (select coalesce(max(id), 0) from stocktake);
+        alter table round add last_stocktake bigint not null default last_stocktake();
+        update round set last_stocktake =
+          (select coalesce(max(id), 0) from stocktake where age(stocktake.xmin) > age(round.xmin))
+        """,
+    ),
+
+    // What a stocktake found stays true when an earlier round is undone, so its correction takes up
+    // that round's cups. `stock_adds_up` then refuses to have them back in the stock as well.
+    db.step(
+      "stocktake_outlasts_recall",
+      """
+        create function follow_recall() returns trigger language plpgsql as $$
+        begin
+          update stocktake set correction = correction - old.cups
+          where id = (select min(id) from stocktake where id > old.last_stocktake);
+          return null;
+        end $$;
+        create trigger follow_recall after delete on round
+          for each row execute function follow_recall()
+        """,
+    ).block_rollback(),
   ]
 }

@@ -123,6 +123,26 @@ test "the database refuses cups that are sent but not taken from the stock, or n
   })
 }
 
+test "the database refuses to have a round's cups back in the stock after a stocktake" {
+  with_server(() => {
+    _ = add_daily_stall("ann", 100)
+    _ = fire(300)
+    _ = send_today()
+    for counted in [300, 290] { scenes.take_stock(counted) }
+
+    expect objection(recall_leaving(390)).contains("stock_adds_up")
+    expect objection(recall_leaving(290)) == ""
+    expect test_db.rows("select correction from stocktake order by id") == [["0"], ["0"], ["-10"]]
+  })
+}
+
+fn recall_leaving(in_stock: Int) -> sql.Statement {
+  """
+    with recalled as (delete from delivery), restocked as (update stock set cups = {in_stock})
+    delete from round
+    """
+}
+
 test "the database refuses a bill for another stall's cups, or for cups that are only now sent" {
   with_server(() => {
     (ann, _) = (add_daily_stall("ann", 100), add_daily_stall("bo", 100))

@@ -21,6 +21,7 @@ fn Day.trade(edit self, edit rng: Rng, days_between_bills: Int) {
   if rng.below(6) == 0 {
     @add(any_round(edit rng, @model))
     @count_any(edit rng)
+    if rng.below(3) == 0 { @add(:take_stock(rng.below(@model.in_stock + 50))) }
     @add(:recall)
   }
 
@@ -88,13 +89,15 @@ test "the random trade has the hard cases" {
   for seed in 0..20 {
     var last_billed = 0
     for day in random_days(u64(seed)) {
-      for (step, status) in day.steps {
+      for i, (step, status) in day.steps {
         match (step, status) {
           (:bill(monday), 201) => {
             if monday < last_billed { met.increment("a week billed out of order") }
             last_billed = monday
           }
           (:pause(_, first, some(last)), 204) if last > first + 1 => met.increment("a long pause")
+          (:recall, 204) if day.steps[i - 1].0 is :take_stock(_) =>
+            met.increment("a recall after a stocktake")
           (:recall, 204) => met.increment("a recall")
           (:recall, 409) => met.increment("a refused recall")
           (:count(_, _, _, _), 409) => met.increment("a refused count")
@@ -118,7 +121,7 @@ test "the random trade has the hard cases" {
     }
   }
 
-  expect met.size == 9 and met.all((_, times) => times >= 3)
+  expect met.size == 10 and met.all((_, times) => times >= 3)
 }
 
 test "dates at the ends of the calendar are answered or refused, and never a server error" {

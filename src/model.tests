@@ -76,6 +76,7 @@ pub data Model {
   stalls: List<Stall> = [Stall {}, Stall {}, Stall {}],
   in_stock: Int = 0,
   rounds: Set<Int> = Set(),
+  is_stock_taken_since_round: Bool = false,
   deliveries: List<Delivery> = [],
   billed_weeks: Set<Int> = Set(),
   bills: List<Bill> = [],
@@ -132,7 +133,10 @@ fn Model.attempt(edit self, step: Step) -> Int {
       @in_stock += cups
       return 201
     }
-    :take_stock(cups) => @in_stock = cups
+    :take_stock(cups) => {
+      @in_stock = cups
+      @is_stock_taken_since_round = true
+    }
     :send(at_most) => return @send(at_most)
     :recall => return @recall()
     :count(stall, day, sound, broken) => {
@@ -170,6 +174,7 @@ fn deal(edit supply: Int, wants: [Int]) -> List<Int> {
 fn Model.send(edit self, at_most: Int?) -> Int {
   if @rounds.has(@today) { return 409 }
   @rounds.add(@today)
+  @is_stock_taken_since_round = false
 
   var supply = min(@in_stock, at_most else @in_stock)
   orders = @stalls.map(stall => stall.order(@today))
@@ -205,7 +210,7 @@ fn Model.recall(edit self) -> Int {
   if not @rounds.has(today) { return 404 }
   recalled = @deliveries.filter(each => each.day == today)
   if recalled.any(each => each.sound is not none) { return 409 }
-  @in_stock += recalled.sum(each => each.sent())
+  if not @is_stock_taken_since_round { @in_stock += recalled.sum(each => each.sent()) }
   @deliveries.retain(each => each.day != today)
   @rounds.retain(day => day != today)
   204

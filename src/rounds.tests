@@ -1,8 +1,7 @@
-import json
 import keys
 import tasks
 import server/scenarios
-import ./scenes { add_daily_stall, fire, office, owed_to, pass_days, send_today, with_server }
+import ./scenes { add_daily_stall, fire, office, owed_to, pass_days, send_today, stock_after_recall, take_stock, with_server }
 
 with scenarios, keys.Keys, keys.KeyChecks = scenes.fake_keys()
 
@@ -99,16 +98,6 @@ test "recalling a round puts back its cups and what was owed, so that it can be 
     _ = scenes.count_cups(2, ann, sound: 110, broken: 0)
     expect office().delete("/rounds/2027-03-02").text_at("code") == "already_counted"
   })
-}
-
-fn take_stock(cups: Int) {
-  expect office().put("/stock", json.object().put("cups", cups).finish()).status() == 204
-}
-
-// Recalls the first day's round, and returns the stock that it leaves.
-fn stock_after_recall() -> Int {
-  expect office().delete("/rounds/2027-03-01").status() == 204
-  office().get("/stock").int_at("cups")
 }
 
 test "cups that a stocktake found in the yard aren't added again when their round is recalled" {

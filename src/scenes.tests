@@ -62,6 +62,10 @@ pub fn fire(cups: Int) -> Reply {
   office().post("/firings", json.object().put("cups", cups).finish())
 }
 
+pub fn take_stock(cups: Int) {
+  expect office().put("/stock", json.object().put("cups", cups).finish()).status() == 204
+}
+
 pub fn add_daily_stall(name: Str, cups: Int, storage: Int = 500) -> TestStall {
   stall = add_stall(name, storage)
   expect stall.keeper.put("/stalls/{stall.id}/pattern", every_day(cups)).status() == 204
@@ -72,6 +76,12 @@ pub fn today() -> time.Date { time.date(Clock.now()) }
 
 pub fn send_today() -> Reply {
   office().post("/rounds", json.object().put("date", today()).finish())
+}
+
+// Recalls today's round, and returns the stock that it leaves.
+pub fn stock_after_recall() -> Int {
+  expect office().delete("/rounds/{today()}").status() == 204
+  office().get("/stock").int_at("cups")
 }
 
 // The free and the chargeable cups that a stall is told it's owed.

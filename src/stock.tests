@@ -27,3 +27,33 @@ test "a firing that's sent again under its key is added once, even if a reply is
     expect office().get("/stock").int_at("cups") == 300
   })
 }
+
+type YardStep = fire(u8) | send_or_recall | take_stock(misses_carts: Bool)
+
+// Nothing is delivered here, so each cup that's fired is in the yard or on the carts. The office
+// counts truly, but the server can't know whether the carts had left.
+test "after a recall, the stock has each cup once, unless a stocktake missed it" (
+  steps: [YardStep; 12],
+) {
+  with_server(() => {
+    _ = scenes.add_daily_stall("ann", 100)
+    _ = fire(60)
+    var fired = 60, missed = 0, on_carts: Int? = none
+    for step in steps {
+      match step {
+        :fire(cups) => fired += fire(cups).int_at("cups")
+        :take_stock(misses_carts) => {
+          missed = if misses_carts { on_carts else 0 } else { 0 }
+          scenes.take_stock(fired - missed)
+        }
+        :send_or_recall => if on_carts is none {
+          on_carts = scenes.send_today().int_at("sent")
+          expect on_carts == min(fired - missed, 100)
+        } else {
+          expect scenes.stock_after_recall() == fired - missed
+          on_carts = none
+        }
+      }
+    }
+  })
+}
