@@ -7,9 +7,6 @@ SPEC.md is silent on these. Each has the answer that the program gives today.
   So after long rain, or a mistyped order whose round wasn't recalled, a stall is sent, and pays for,
   all that it missed. And one that has stopped ordering, or always orders all that it can store, stays
   on the list of cups owed, even for replacements that it has paid for.
-- **Does a stocktake include the cups of a round that's then recalled?** It's taken not to, so the recall
-  adds them back. If they were still in the yard and were counted, they're in the stock twice until the
-  next stocktake. A recall could be refused after a stocktake instead.
 
 ## Rules that must always hold
 1. A change for one date overrides my weekly pattern on that date, and leaves the pattern as it was.
@@ -17,7 +14,7 @@ SPEC.md is silent on these. Each has the answer that the program gives today.
 3. Replacements for cups that I've been billed for are free, and no cup is billed twice.
 4. Makeup cups never push my delivery beyond what I've said I can store.
 5. Every cup that I ordered for a round has either reached me sound, is on its way, or is still owed to me.
-6. A round never takes more cups than were fired.
+6. A recall never puts a cup in the stock twice, and a round never takes more cups than were fired.
 7. No other stall sees or changes my orders, deliveries or bills.
 8. No stall is sent any of its excess while my basic order is cut. Within each part, I get my
    proportion to within one cup. My basic order is my order, up to the larger of my storage and my

@@ -11,8 +11,8 @@ Postgres 14 or later has to be installed. This serves http://127.0.0.1:8080, on 
 
 `stet release` builds it for the database that `DATABASE_URL` names. `TIME_ZONE` decides which date is
 today, and is UTC if it isn't set. `HOST` and `PORT` say where to listen. Any number of copies can share
-the database. But stop a build from before the migration `create_stocktake` before you start a later
-one, since the database will then refuse its rounds and stocktakes.
+the database. But stop a build from before the migration `stocktake_outlasts_recall` before you start a
+later one, since the database will then refuse some of its writes.
 
 Here is a wet day, from another shell with the same two settings. The stall orders 100 cups, only 80
 are fired, and 5 of those break, so 25 are owed.
@@ -39,6 +39,10 @@ are fired, and 5 of those break, so 25 are owed.
 4. **The bookkeeper bills each week** once it's over. Cups that were lost before their bill are owed as
    `chargeable`, and billed when they do arrive. Cups that were lost after it are owed as `free`. A
    delivery that's counted too late for its week goes on the next bill.
+
+A round that was sent too soon can be recalled, which puts its cups back in the stock. But if any
+stocktake was entered after it was sent, even one that found no difference, the recall leaves the stock
+as it is. **Take stock again when that round's carts come back.**
 
 ## Routes
 Send JSON, with a bearer token. `ADMIN_TOKEN` is the office's, and the office may call every route. A
@@ -99,8 +103,8 @@ These hold of the functions that decide them, for every call that returns:
   sound, is on its way or is owed, and it has never been billed for more than it ordered.
 
 The proofs stop at those functions. They say nothing of the SQL that loads and saves their rows. The
-compiler checks that only their own routes reach the firings and the stocktakes, and that no statement
-names the table of sums that the cups owed are checked against.
+compiler checks that only their own routes reach the firings or write the stocktakes, and that no
+statement names the table of sums that the cups owed are checked against.
 
 ### Checked by the database
 These aren't proved. Postgres checks them by the end of each transaction, and a route that broke one
@@ -108,7 +112,8 @@ would get 500 and save nothing:
 - Each stall's free and chargeable cups owed agree with all of its deliveries, and aren't negative.
   Triggers keep the sums, by their own copy of the ledger's equations.
 - The stock is the cups fired, plus the stocktakes' corrections, less the cups in all deliveries, and
-  isn't negative.
+  isn't negative. A trigger takes a recalled round's cups off the correction of the next stocktake, if
+  there is one, so they can't be put back in the stock as well.
 - Makeup fits the storage that's saved with the delivery, and a count fits what was sent.
 - Only sound cups are billed, only once, and only to their own stall. A bill adds up and never changes.
 

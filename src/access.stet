@@ -137,6 +137,7 @@ pub type Stocktakes {}
 Stocktakes is tables.Shared { name = "stocktake" }
 
 pub fn stocktakes(_: Office) -> sql.Writable<Stocktakes, sql.Everyone> { Stocktakes.rows() }
+pub fn past_stocktakes(_: Office) -> sql.Rows<Stocktakes> { Stocktakes.rows().read_only() }
 
 // It has one row.
 pub type Stock {}

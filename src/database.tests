@@ -239,3 +239,26 @@ test "the admin keeps no stored token, even from the first release" {
       .contains("admin_has_no_stored_token")
   })
 }
+
+// The last release whose rounds had no `last_stocktake` had these steps.
+const steps_before_last_stocktake = 24
+
+test "a recall knows whether an older build's stocktake came before its round or after" {
+  fired: Sql = """
+    insert into stall (name, price, storage) values ('ann', 1, 500);
+    with fired as (insert into firing (date, cups) values ('2027-03-01', 300))
+    update stock set cups = 300
+    """
+  sent: Sql = """
+    with sent as (insert into round values ('2027-03-01', 100)),
+      taken as (update stock set cups = 200)
+    insert into delivery (date, stall_id, price, storage, ordered, share, free_makeup, chargeable_makeup)
+    values ('2027-03-01', 1, 1, 500, 100, 100, 0, 0)
+    """
+  counted: Sql = "insert into stocktake (date, correction) values ('2027-03-01', 0)"
+
+  (inserts, in_stock) = each(([fired, counted, sent], 300), ([fired, sent, counted], 200))
+  test_db.run(main.main, Migrations.steps[..steps_before_last_stocktake], inserts: inserts, () => {
+    expect scenes.stock_after_recall() == in_stock
+  })
+}

@@ -107,9 +107,22 @@ fn recall_round(office: Office, edit tx: Tx, date: Date) {
     if still_owed != each.owed { owed.save(edit tx, office, each.stall_id, still_owed) }
   }
 
-  stock.add(edit tx, office, rows.sum(each => each.delivery.load.total()))
+  // Nobody can tell whether a later stocktake counted these cups, so its count is left to stand.
+  if not has_later_stocktake(edit tx, office, date) {
+    stock.add(edit tx, office, rows.sum(each => each.delivery.load.total()))
+  }
+
   tx.execute("delete from {in_round}")
   tx.must_change("delete from {access.rounds(office)} where date = {date}")
+}
+
+fn has_later_stocktake(edit tx: Tx, office: Office, date: Date) -> Bool {
+  tx.one<Int>("""
+    select id from {access.past_stocktakes(office)}
+    where id > (select round.last_stocktake from {access.rounds(office)} where round.date = {date})
+    limit 1
+    """)
+    is not none
 }
 
 // An earlier round would shut out last-minute changes, and a later one would use the wrong pattern.

@@ -1,7 +1,10 @@
 import keys
 import tasks
 import server/scenarios
-import ./scenes { add_daily_stall, fire, office, owed_to, pass_days, send_today, stock_after_recall, take_stock, with_server }
+import ./scenes {
+  add_daily_stall, fire, office, owed_to, pass_days, send_today, stock_after_recall, take_stock,
+  with_server,
+}
 
 with scenarios, keys.Keys, keys.KeyChecks = scenes.fake_keys()
 

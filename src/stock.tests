@@ -57,3 +57,19 @@ test "after a recall, the stock has each cup once, unless a stocktake missed it"
     }
   })
 }
+
+test "a stocktake that races a recall has the last word, whichever is first" (
+  delays: [scenes.Delay; 2],
+) {
+  with_server(() => {
+    _ = scenes.add_daily_stall("ann", 100)
+    _ = fire(100)
+    _ = scenes.send_today()
+    _ = simulate(only: [], () => tasks.map_index(2, i => {
+      scenes.start_after(delays[i])
+      if i == 0 { scenes.take_stock(97) } else { _ = scenes.stock_after_recall() }
+    }))
+
+    expect office().get("/stock").int_at("cups") == 97
+  })
+}
