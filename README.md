@@ -31,14 +31,20 @@ are fired, and 5 of those break, so 25 are owed.
 ## How a day goes
 1. **Stalls order.** A change replaces the pattern for one date, a festival extra adds to it, and a
    pause stops everything. They're taken until that date's round is sent.
-2. **The office enters each firing, and sends the round** as the carts leave. The stock goes to the
-   day's orders first, then to free replacements, and then to other shortages. Whichever can't be met is
-   shared in proportion. Makeup cups only fill the room that a stall's order leaves in its storage.
+2. **The office enters each firing, and sends the round** as the carts leave. An order's *basic*
+   part goes up to the larger of the stall's storage and its pattern's cups for that weekday, and the
+   rest is its *excess*. The stock goes to the basic parts first, then to the excesses, then to free
+   replacements, and then to other shortages. Whichever can't be met is shared in proportion, and a
+   delivery's `share` is for both parts of its order. Makeup cups only fill the room that a stall's
+   order leaves in its storage.
 3. **Carriers count** each delivery's sound and broken cups. Whatever didn't arrive sound is owed. If
    more turn out broken later, they send the count again with the new totals.
 4. **The bookkeeper bills each week** once it's over. Cups that were lost before their bill are owed as
    `chargeable`, and billed when they do arrive. Cups that were lost after it are owed as `free`. A
    delivery that's counted too late for its week goes on the next bill.
+
+So one huge order can't take a short firing from the other stalls' basic parts. That doesn't guard
+against a mistyped pattern or storage, or a stall that inflates them.
 
 A round that was sent too soon can be recalled, which puts its cups back in the stock. But if any
 stocktake was entered after it was sent, even one that found no difference, the recall leaves the stock
@@ -87,9 +93,10 @@ These hold of the functions that decide them, for every call that returns:
 - A round takes no more cups than it's given, and sends no stall more than it ordered or is owed. A
   stall that ordered nothing is sent nothing.
 - Makeup cups never push a delivery beyond the stall's storage.
-- Orders come first, then free replacements, and then other shortages. Whichever runs short, each
-  stall's part is less than one cup from its exact proportion. For makeup, that's a proportion of what's
-  owed and fits. Cups are only left over once each stall that ordered has all that it's owed or can store.
+- Basic parts come first, then excesses, then free replacements, and then other shortages. So no stall
+  is sent any excess while a basic part is cut. Whichever runs short, what each stall gets of it is less
+  than one cup from its exact proportion. For makeup, that's a proportion of what's owed and fits. Cups
+  are only left over once each stall that ordered has all that it's owed or can store.
 - Sending, counting or recalling a delivery loses no cup. Each one that's short or broken is owed. It's
   owed free if it had been billed. If fewer sound cups arrive than there were free replacements, the
   rest of those are still owed free.
@@ -119,7 +126,7 @@ would get 500 and save nothing:
 
 ### Only tested
 - Finding a date's pause, change and extra, and that a change leaves the pattern alone.
-- That a round is given the right stock, orders, storage and prices, and who gets an odd cup.
+- That a round is given the right stock, orders, patterns, storage and prices, and who gets an odd cup.
 - Choosing a week's deliveries, and what each reply shows.
 - Who may do what, and that stalls are kept apart.
 - Requests that race or are repeated.

@@ -117,11 +117,18 @@ test "the random trade has the hard cases" {
         met.increment("too few free cups for two stalls")
       }
 
+      with_excess = sent.filter(each => each.ordered > model.basic_today(each.stall))
+      for each in with_excess {
+        basic = model.basic_today(each.stall)
+        if 0 < each.share < basic and sent.size > 1 { met.increment("an excess left out") }
+        if basic < each.share < each.ordered { met.increment("an excess cut") }
+      }
+
       if sent.any(each => each.arrived() < each.free) { met.increment("broken free cups") }
     }
   }
 
-  expect met.size == 10 and met.all((_, times) => times >= 3)
+  expect met.size == 12 and met.all((_, times) => times >= 3)
 }
 
 test "dates at the ends of the calendar are answered or refused, and never a server error" {

@@ -51,6 +51,8 @@ fn Stall.order(self, day: Int) -> Int {
   usual + (@adjustments.get((:extras, day)) else 0)
 }
 
+fn Stall.basic_order(self, day: Int) -> Int { min(@order(day), max(@storage, @pattern[day % 7])) }
+
 pub data Delivery {
   day: Int,
   stall: Int,
@@ -92,6 +94,7 @@ pub fn Model.owed(self, stall: Int) -> (Int, Int) {
 }
 
 pub fn Model.ordered_today(self) -> Int { @stalls.sum(stall => stall.order(@today)) }
+pub fn Model.basic_today(self, stall: Int) -> Int { @stalls[stall].basic_order(@today) }
 pub fn Model.pauses_of(self, stall: Int) -> List<Int> { @stalls[stall].pauses.keys() }
 
 // ## Steps
@@ -178,7 +181,10 @@ fn Model.send(edit self, at_most: Int?) -> Int {
 
   var supply = min(@in_stock, at_most else @in_stock)
   orders = @stalls.map(stall => stall.order(@today))
-  shares = deal(edit supply, orders)
+  basic = @stalls.map(stall => stall.basic_order(@today))
+  for_basic = deal(edit supply, basic)
+  for_excess = deal(edit supply, List.filled_by(names.size, i => orders[i] - basic[i]))
+  shares = List.filled_by(names.size, i => for_basic[i] + for_excess[i])
   room = List.filled_by(names.size, i => if orders[i] == 0 {
     0
   } else {

@@ -12,14 +12,16 @@ import ./ledger { Owed }
 import ./pauses
 import ./rounds
 import ./stalls { Stall }
-import ./units { DayCups }
+import ./units { Cups, DayCups }
 
 pub fn add_routes(edit router: http.Router<Text>) {
   router.query("GET /order-lines/:date", show_order_lines)
 }
 
 data StandingOrder is Row { stall: Stall, owed: Owed, pattern: Pattern, exceptions: Exceptions }
-pub data Order { stall: Stall, owed: Owed, cups: DayCups }
+
+// `usual` is the pattern's cups for that weekday, whatever was ordered.
+pub data Order { stall: Stall, owed: Owed, cups: DayCups, usual: Cups }
 
 // Returns an order for each stall that wants cups on this date, oldest stall first.
 pub fn orders_on<A>(edit tx: Tx, user: User<A>, date: Date) -> List<Order> {
@@ -40,6 +42,7 @@ pub fn orders_on<A>(edit tx: Tx, user: User<A>, date: Date) -> List<Order> {
       stall: each.stall,
       owed: each.owed,
       cups: demand.cups_ordered(each.pattern, date, each.exceptions),
+      usual: each.pattern.cups_on(date),
     })
     .filter(order => order.cups > 0)
 }

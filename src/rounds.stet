@@ -53,6 +53,7 @@ fn send_round(office: Office, edit tx: Tx, new: NewRound) -> Created<Round> {
   orders = order_lines.orders_on(edit tx, office, date)
   needs = orders.map(order => Need {
     ordered: order.cups,
+    usual: order.usual,
     storage: order.stall.storage,
     owed: order.owed,
   })

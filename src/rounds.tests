@@ -29,6 +29,58 @@ test "a short firing is shared, and later rounds make it up as storage allows" {
   })
 }
 
+// Sends the round, and returns each stall's share.
+fn shares_sent() -> List<Int> {
+  stalls = send_today().int_at("stalls")
+  sent = office().get("/deliveries?date={scenes.today()}")
+  List.filled_by(stalls, i => sent.int_at("items.{i}.share"))
+}
+
+test "one huge order doesn't take a short firing" {
+  (fired, shares, owed_to_bo) = each((1000, [100, 900], 99_200), (200, [50, 150], 99_950))
+  with_server(() => {
+    (_, bo) = (add_daily_stall("ann", 100, storage: 300), add_daily_stall("bo", 100, storage: 300))
+    _ = bo.keeper.put("/stalls/2/changes/2027-03-01", `{"cups":100100}`)
+    _ = fire(fired)
+    expect shares_sent() == shares and owed_to(bo) == (0, owed_to_bo)
+  })
+}
+
+test "a basic part goes up to the larger of the storage and the pattern" {
+  with_server(() => {
+    _ = add_daily_stall("ann", 200, storage: 0)
+    (bo, cy) = (add_daily_stall("bo", 100, storage: 300), add_daily_stall("cy", 100, storage: 50))
+    _ = bo.keeper.put("/stalls/2/extras/2027-03-01", `{"cups":150}`)
+    _ = cy.keeper.put("/stalls/3/changes/2027-03-01", `{"cups":400}`)
+    _ = fire(275)
+    expect shares_sent() == [100, 125, 50]
+  })
+}
+
+test "the excesses share what the basic parts leave, and an odd cup goes to the older stall" {
+  with_server(() => {
+    (ann, bo) = (add_daily_stall("ann", 100, storage: 100), scenes.add_stall("bo", storage: 0))
+    _ = add_daily_stall("cy", 100, storage: 300)
+    _ = ann.keeper.put("/stalls/1/changes/2027-03-01", `{"cups":400}`)
+    _ = bo.keeper.put("/stalls/2/changes/2027-03-01", `{"cups":100}`)
+    _ = fire(402)
+    expect shares_sent() == [252, 50, 100]
+  })
+}
+
+test "a basic part goes by that weekday's pattern and the storage, as they are for the round" {
+  with_server(() => {
+    (ann, bo) = (add_daily_stall("ann", 100).keeper, add_daily_stall("bo", 100, storage: 0).keeper)
+    _ = ann.put("/stalls/1/changes/2027-03-02", `{"cups":400}`)
+    _ = bo.put("/stalls/2/changes/2027-03-02", `{"cups":400}`)
+    _ = ann.put("/stalls/1/storage", `{"storage":120}`)
+    _ = bo.put("/stalls/2/pattern", `{"monday":400,"tuesday":30,"wednesday":400}`)
+    pass_days(1)
+    _ = fire(150)
+    expect shares_sent() == [120, 30]
+  })
+}
+
 test "the office can hold cups back for the next days" {
   with_server(() => {
     _ = add_daily_stall("ann", 100)

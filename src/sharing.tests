@@ -1,5 +1,11 @@
-fn need(ordered: DayCups, storage: Cups = 1000, free: Size = 0, chargeable: Size = 0) -> Need {
-  Need { ordered, storage, owed: Owed { free, chargeable } }
+fn need(
+  ordered: DayCups,
+  usual: Cups = 0,
+  storage: Cups = 1000,
+  free: Size = 0,
+  chargeable: Size = 0,
+) -> Need {
+  Need { ordered, usual, storage, owed: Owed { free, chargeable } }
 }
 
 // Each load is given as its share, its free makeup and its chargeable makeup.
@@ -25,6 +31,20 @@ test "everyone's orders come first, then free replacements, then other shortages
   expect loads(320, needs) == [(100, 0, 0), (100, 15, 0), (100, 5, 0)]
   expect loads(360, needs) == [(100, 0, 10), (100, 30, 0), (100, 10, 10)]
   expect loads(999, needs) == [(100, 0, 50), (100, 30, 0), (100, 10, 50)]
+}
+
+test "basic parts come first, then excesses, and then makeup" {
+  needs = [need(100, free: 30), need(300, storage: 100), need(200, usual: 100, storage: 0)]
+  expect loads(150, needs) == [(50, 0, 0), (50, 0, 0), (50, 0, 0)]
+  expect loads(300, needs) == [(100, 0, 0), (100, 0, 0), (100, 0, 0)]
+  expect loads(450, needs) == [(100, 0, 0), (200, 0, 0), (150, 0, 0)]
+  expect loads(610, needs) == [(100, 10, 0), (300, 0, 0), (200, 0, 0)]
+}
+
+test "an order with no basic part waits for every other's" {
+  needs = [need(100, storage: 0), need(100)]
+  expect loads(100, needs) == [(0, 0, 0), (100, 0, 0)]
+  expect loads(40, needs[..1]) == [(40, 0, 0)]
 }
 
 test "storage limits makeup cups, and never the stall's own order" {
