@@ -38,7 +38,9 @@ are fired, and 5 of those break, so 25 are owed.
    delivery's `share` is for both parts of its order. Makeup cups only fill the room that a stall's
    order leaves in its storage.
 3. **Carriers count** each delivery's sound and broken cups. Whatever didn't arrive sound is owed. If
-   more turn out broken later, they send the count again with the new totals.
+   more turn out broken later, they send the count again with the new totals. Once a delivery is on a
+   bill, a carrier can only do that up to and including the 14th day after the delivery's date, and then
+   gets 409 `count_closed`. The office can count it at any age.
 4. **The bookkeeper bills each week** once it's over. Cups that were lost before their bill are owed as
    `chargeable`, and billed when they do arrive. Cups that were lost after it are owed as `free`. A
    delivery that's counted too late for its week goes on the next bill.
@@ -100,9 +102,10 @@ These hold of the functions that decide them, for every call that returns:
 - Sending, counting or recalling a delivery loses no cup. Each one that's short or broken is owed. It's
   owed free if it had been billed. If fewer sound cups arrive than there were free replacements, the
   rest of those are still owed free.
-- A count is only refused if it has more cups than were sent, has sound cups that its bill missed,
-  or finds cups that are no longer owed. A recall is only refused after a count, or if the shortage
-  that it would undo is no longer owed.
+- A carrier's count of a billed delivery that's over 14 days old is refused as closed, and changes
+  nothing. Any other count is only refused if it has more cups than were sent, has sound cups that its
+  bill missed, or finds cups that are no longer owed.
+- A recall is only refused after a count, or if the shortage that it would undo is no longer owed.
 - A bill charges for exactly the sound cups that aren't free replacements and haven't been billed, each
   at its delivery's price. It marks each delivery with those cups, leaves none for a second bill, and
   changes nothing else about it.
@@ -127,6 +130,8 @@ would get 500 and save nothing:
 ### Only tested
 - Finding a date's pause, change and extra, and that a change leaves the pattern alone.
 - That a round is given the right stock, orders, patterns, storage and prices, and who gets an odd cup.
+- Whether a stocktake came after a round, and so whether its recall puts the cups back in the stock.
+- That a count is given the right caller's role and the right age of its delivery.
 - Choosing a week's deliveries, and what each reply shows.
 - Who may do what, and that stalls are kept apart.
 - Requests that race or are repeated.

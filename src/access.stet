@@ -45,7 +45,7 @@ pub fn sign_in(request: http.SignInRequest, admin_token: keys.Key) -> auth.SignI
 pub trait Audience { const roles: List<Role> }
 
 // A caller who has one of A's roles. Anyone else gets 403.
-pub check User<A> { pub readonly id: Int, stall_id: Int? }
+pub check User<A> { pub readonly id: Int, role: Role, stall_id: Int? }
 
 pub User<A: Audience> is verbs.Caller<Text> {
   checks = Role.all.filter(role => not A.roles.has(role)).map(role => role.name)
@@ -53,9 +53,11 @@ pub User<A: Audience> is verbs.Caller<Text> {
   fn admit(take by: SignedIn<Text>, _given: (), edit tx: Tx) -> User<A> {
     account = row.required(tx.one<Account>("select * from {Accounts.readable(by.owner())}"))
     if not A.roles.has(account.role) { fail error.forbidden() }
-    User { id: account.id, stall_id: account.stall_id }
+    User { id: account.id, role: account.role, stall_id: account.stall_id }
   }
 }
+
+pub fn is_office<A>(user: User<A>) -> Bool { user.role is :office }
 
 // The office runs the cooperative, and can also do what any other role can.
 pub type Office = User<OfficeRoles>

@@ -7,7 +7,8 @@ import server/db { Page, Tx }
 import server/http
 import server/verbs { Verbs }
 import ./access { AnyRole, Carrier }
-import ./ledger { Count, Delivery, Refusal }
+import ./calendar
+import ./ledger { Count, Counter, Delivery, Refusal }
 import ./owed
 import ./stalls { Paging }
 
@@ -55,7 +56,13 @@ fn record_count(carrier: Carrier, edit tx: Tx, date: Date, stall_id: Int, count:
   deliveries = access.deliveries(carrier).where("date = {date} and stall_id = {stall_id}")
   var delivery = error.found(tx.one<Delivery>("select * from {deliveries}"))
   var still_owed = owed.load(edit tx, carrier, stall_id)
-  ledger.record(edit still_owed, edit delivery, count) catch refusal { fail refused(refusal) }
+  by: Counter = if access.is_office(carrier) {
+    :office
+  } else {
+    :carrier(days_after: time.days_between(date, calendar.today()))
+  }
+
+  ledger.record(edit still_owed, edit delivery, count, by) catch refusal { fail refused(refusal) }
 
   owed.save(edit tx, carrier, stall_id, still_owed)
   tx.must_change("""
@@ -66,6 +73,8 @@ fn record_count(carrier: Carrier, edit tx: Tx, date: Date, stall_id: Int, count:
 
 pub fn refused(refusal: Refusal) -> error.Error {
   match refusal {
+    :count_closed =>
+      error.conflict("Only the office can count that delivery now.", code: "count_closed")
     :more_than_sent => error.conflict("That's more cups than were sent.", code: "more_than_sent")
     :more_than_billed =>
       error.conflict("That's more sound cups than were billed.", code: "more_than_billed")

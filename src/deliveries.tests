@@ -1,9 +1,10 @@
+import json
 import keys
 import tasks
-import server/scenarios
+import server/scenarios { Reply, TestClient }
 import ./scenes {
-  add_account, add_daily_stall, count_cups, fire, office, owed_to, pass_days, send_today,
-  with_server,
+  TestStall, add_account, add_daily_stall, bill, count_cups, fire, office, owed_to, pass_days,
+  send_today, with_server,
 }
 
 with scenarios, keys.Keys, keys.KeyChecks = scenes.fake_keys()
@@ -82,5 +83,98 @@ test "counts that arrive together, twice over and during a round are each owed o
     made_up =
       office().get("/deliveries?date=2027-03-03&stall_id=1").int_at("items.0.chargeable_makeup")
     expect owed_to(ann) == (0, 14 - made_up)
+  })
+}
+
+// Sends Ann 100 cups on Monday 8 March, and returns her and a carrier.
+fn send_on_8_march() -> (TestStall, TestClient) {
+  (ann, cal) = (add_daily_stall("ann", 100), add_account("cal", "carrier"))
+  pass_days(7)
+  _ = fire(100)
+  _ = send_today()
+  (ann, cal)
+}
+
+fn count_as(client: TestClient, sound: Int, broken: Int) -> Reply {
+  body = json.object().put("sound", sound).put("broken", broken).finish()
+  client.put("/deliveries/2027-03-08/1/count", body)
+}
+
+fn is_closed(reply: Reply) -> Bool {
+  reply.status() == 409 and reply.text_at("code") == "count_closed"
+}
+
+test "after its 14th day, only the office can count a billed delivery" {
+  with_server(() => {
+    (ann, cal) = send_on_8_march()
+    _ = count_as(cal, sound: 100, broken: 0)
+    pass_days(7)
+    _ = bill(8)
+    pass_days(7)
+    expect count_as(cal, sound: 95, broken: 5).status() == 204 and owed_to(ann) == (5, 0)
+
+    pass_days(1)
+    listed = cal.get("/deliveries").body
+    for (sound, broken) in [(0, 100), (95, 5), (100, 0), (100, 100)] {
+      expect is_closed(count_as(cal, sound, broken))
+    }
+
+    expect count_as(cal, sound: -1, broken: 0).status() == 400
+    expect cal.put("/deliveries/2027-03-07/1/count", `{"sound":0,"broken":0}`).status() == 404
+    expect owed_to(ann) == (5, 0) and cal.get("/deliveries").body == listed
+
+    expect count_as(office(), sound: 90, broken: 10).status() == 204 and owed_to(ann) == (10, 0)
+    pass_days(365)
+    dev = add_account("dev", "office")
+    expect count_as(dev, sound: 100, broken: 1).text_at("code") == "more_than_sent"
+    expect count_as(dev, sound: 80, broken: 20).status() == 204 and owed_to(ann) == (20, 0)
+  })
+}
+
+test "a carrier can count an old delivery until it's on a bill" {
+  with_server(() => {
+    (ann, cal) = send_on_8_march()
+    pass_days(7)
+    expect bill(8).int_at("awaiting_count") == 1
+    pass_days(46)
+    expect count_as(cal, sound: 90, broken: 10).status() == 204
+    expect count_as(cal, sound: 92, broken: 8).status() == 204 and owed_to(ann) == (0, 8)
+
+    pass_days(3)
+    expect "{scenes.today()}" == "2027-05-03"
+    expect office().post("/bills", `{"week":"2027-04-26"}`).int_at("cups") == 92
+    expect is_closed(count_as(cal, sound: 92, broken: 8))
+  })
+}
+
+test "a bill for no cups closes a count too, at the cooperative's own midnight" {
+  scenes.with_server_in("Asia/Kolkata", () => {
+    (_, cal) = send_on_8_march()
+    _ = count_as(cal, sound: 0, broken: 100)
+    pass_days(14)
+    expect bill(8).int_at("cups") == 0
+
+    // It's now just after 14:30 there, on 22 March.
+    scenarios.move_clock(9h + 25m)
+    expect count_as(cal, sound: 0, broken: 99).status() == 204
+    scenarios.move_clock(5m)
+    expect is_closed(count_as(cal, sound: 0, broken: 98))
+  })
+}
+
+test "a carrier's count of an old delivery either makes its bill or is refused" (
+  delays: [scenes.Delay; 2],
+) {
+  with_server(() => {
+    (ann, cal) = send_on_8_march()
+    _ = count_as(cal, sound: 100, broken: 0)
+    pass_days(15)
+    replies = simulate(only: [], () => tasks.map_index(2, i => {
+      scenes.start_after(delays[i])
+      if i == 0 { bill(8) } else { count_as(cal, sound: 0, broken: 100) }
+    }))
+
+    outcome = (replies[1].status(), replies[0].int_at("cups"), owed_to(ann))
+    expect outcome == (204, 0, (0, 100)) or outcome == (409, 100, (0, 0))
   })
 }

@@ -70,10 +70,20 @@ pub fn send(edit owed: Owed, ordered: DayCups, load: Load) -> Delivery {
 pub data Count { sound: DayCups, broken: DayCups }
 pub Count is Json
 
-pub type Refusal = more_than_sent | more_than_billed | already_made_up | already_counted
+// Who is counting. A carrier's `days_after` is from the delivery's date to today.
+pub type Counter = office | carrier(days_after: Int)
+
+const max_days_to_recount = 14
+
+pub type Refusal =
+  | count_closed
+  | more_than_sent
+  | more_than_billed
+  | already_made_up
+  | already_counted
 
 // Records a delivery's count, in place of any earlier one.
-pub fn record(edit owed: Owed, edit delivery: Delivery, count: Count) {
+pub fn record(edit owed: Owed, edit delivery: Delivery, count: Count, by: Counter) {
   claim if fails { owed == old owed and delivery == old delivery }
   claim if succeeds {
     delivery == Delivery { ..old delivery, sound: count.sound, broken: count.broken }
@@ -97,8 +107,18 @@ pub fn record(edit owed: Owed, edit delivery: Delivery, count: Count) {
     owed.free == old owed.free + max(delivery.load.free_makeup - count.sound, 0)
   }
 
-  // A first count, or a report of more breakage, is never refused if it fits what was sent.
-  claim if count.sound + count.broken <= delivery.load.total()
+  // A billed delivery is closed to carriers after its 14th day, whatever their numbers.
+  spec is_closed = (old delivery).billed is not none and by is :carrier(days) and days > 14
+  claim (fails Refusal.count_closed) == is_closed
+
+  // No carrier turns an old bill's cups into free ones, or changes anything else about them.
+  claim if by is :carrier(days) and (delivery != old delivery or owed != old owed) {
+    days <= 14 or delivery.billed is none
+  }
+
+  // Otherwise a first count, or a report of more breakage, is taken if it fits what was sent.
+  claim if not is_closed
+      and count.sound + count.broken <= delivery.load.total()
       and count.sound <= (old delivery).assumed_sound() {
     succeeds
   }
@@ -114,10 +134,15 @@ pub fn record(edit owed: Owed, edit delivery: Delivery, count: Count) {
   }
 
   claim succeeds
-    == (count.sound + count.broken <= delivery.load.total()
+    == (not is_closed
+      and count.sound + count.broken <= delivery.load.total()
       and count.sound <= (delivery.billed else count.sound) + free_cups
       and free_found <= old owed.free
       and -lost - free_found <= old owed.chargeable)
+
+  if delivery.billed is not none and by is :carrier(days) and days > max_days_to_recount {
+    fail Refusal.count_closed
+  }
 
   if count.sound + count.broken > delivery.load.total() { fail Refusal.more_than_sent }
 

@@ -15,25 +15,40 @@ test "a short share is owed at once, and makeup cups stop being owed when they'r
 
 test "cups that break or go missing before the bill aren't charged for" {
   var owed = owed_cups(0, 0), delivery = on_its_way()
-  record(edit owed, edit delivery, Count { sound: 122, broken: 5 })
+  record(edit owed, edit delivery, Count { sound: 122, broken: 5 }, :office)
   expect delivery.charged() == 102 and owed == owed_cups(0, 8)
-  record(edit owed, edit delivery, Count { sound: 15, broken: 115 })
+  record(edit owed, edit delivery, Count { sound: 15, broken: 115 }, :office)
   expect delivery.charged() == 0 and owed == owed_cups(5, 110)
 }
 
 test "cups that are found broken after the bill are owed free" {
   var owed = owed_cups(0, 0)
   var delivery = Delivery { ..on_its_way(), sound: 130, broken: 0, billed: 110 }
-  record(edit owed, edit delivery, Count { sound: 123, broken: 7 })
+  record(edit owed, edit delivery, Count { sound: 123, broken: 7 }, :office)
   expect delivery.charged() == 110 and owed == owed_cups(7, 0)
-  record(edit owed, edit delivery, Count { sound: 130, broken: 0 })
+  record(edit owed, edit delivery, Count { sound: 130, broken: 0 }, :office)
   expect owed == owed_cups(0, 0)
 }
 
 test "a count can't have cups that weren't sent, weren't billed, or have been made up" {
   var owed = owed_cups(9, 9), delivery = Delivery { ..on_its_way(), sound: 120, broken: 10 }
-  expect record(edit owed, edit delivery, Count { sound: 121, broken: 10 }) fails :more_than_sent
-  expect record(edit owed, edit delivery, Count { sound: 130, broken: 0 }) fails :already_made_up
+  expect record(
+    edit owed,
+    edit delivery,
+    Count { sound: 121, broken: 10 },
+    :office,
+  ) fails :more_than_sent
+  expect record(
+    edit owed,
+    edit delivery,
+    Count { sound: 130, broken: 0 },
+    :office,
+  ) fails :already_made_up
   delivery.billed = 100
-  expect record(edit owed, edit delivery, Count { sound: 121, broken: 9 }) fails :more_than_billed
+  expect record(
+    edit owed,
+    edit delivery,
+    Count { sound: 121, broken: 9 },
+    :office,
+  ) fails :more_than_billed
 }

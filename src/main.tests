@@ -61,15 +61,15 @@ fn random_days(seed: u64) -> List<Day> {
 test "the server agrees with a plain model" (seed: u64) {
   set_time_limit(5m)
   with_server(() => {
-    stalls = trade.add_stalls()
+    callers = trade.add_callers()
     for today, day in random_days(seed) {
       for (step, status) in day.steps {
-        expect (step, trade.take_step(stalls, today, step).status()) == (step, status)
+        expect (step, trade.take_step(callers, today, step).status()) == (step, status)
       }
 
       // The office looks every other day, and the stalls take turns in between.
       viewer: Int? = if today % 2 == 0 { none } else { today / 2 % 3 }
-      client = viewer.map(stall => stalls[stall].keeper) else office()
+      client = viewer.map(stall => callers.stalls[stall].keeper) else office()
       for (path, body) in day.model.pages(viewer) {
         expect (path, client.get(path).body) == (path, body)
       }
@@ -100,7 +100,9 @@ test "the random trade has the hard cases" {
             met.increment("a recall after a stocktake")
           (:recall, 204) => met.increment("a recall")
           (:recall, 409) => met.increment("a refused recall")
-          (:count(_, _, _, _), 409) => met.increment("a refused count")
+          (:count(_, sent_on, _, _, by), _) if day.model.today - sent_on > 14 =>
+            met.increment("an old delivery's count by the {by.name}, with {status}")
+          (:count(_, _, _, _, _), 409) => met.increment("a refused count")
           else => {}
         }
       }
@@ -128,7 +130,7 @@ test "the random trade has the hard cases" {
     }
   }
 
-  expect met.size == 12 and met.all((_, times) => times >= 3)
+  expect met.size == 16 and met.all((_, times) => times >= 3)
 }
 
 test "dates at the ends of the calendar are answered or refused, and never a server error" {

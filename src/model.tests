@@ -6,6 +6,12 @@ import time { Date }
 
 pub type Kind = changes | extras
 
+// The carrier's account is added after the stalls' keepers.
+pub table Counter | account: Int {
+  office          | 1
+  carrier         | 5
+}
+
 pub type Step =
   | set_pattern(stall: Int, cups: List<Int>)
   | set_price(stall: Int, cents: Int)
@@ -18,7 +24,7 @@ pub type Step =
   | take_stock(cups: Int)
   | send(at_most: Int?)
   | recall
-  | count(stall: Int, day: Int, sound: Int, broken: Int)
+  | count(stall: Int, day: Int, sound: Int, broken: Int, by: Counter)
   | bill(monday: Int)
 
 pub const names: List<Text> = ["ann", "bo", "cy"]
@@ -63,6 +69,7 @@ pub data Delivery {
   chargeable: Int,
   sound: Int? = none,
   broken: Int? = none,
+  counted_by: Int? = none,
   billed: Int? = none,
   billed_in: Int? = none,  // the Monday of its bill's week
 }
@@ -142,9 +149,14 @@ fn Model.attempt(edit self, step: Step) -> Int {
     }
     :send(at_most) => return @send(at_most)
     :recall => return @recall()
-    :count(stall, day, sound, broken) => {
+    :count(stall, day, sound, broken, by) => {
       at = @find(stall, day) else return 404
+      if by is :carrier and @deliveries[at].billed_in is not none and @today > day + 14 {
+        return 409
+      }
+
       edit counted = @deliveries[at]
+      counted.counted_by = by.account
       counted.sound = sound
       counted.broken = broken
       if sound + broken > counted.sent() or sound > counted.paid_for() + counted.free { return 409 }
@@ -313,7 +325,6 @@ data ShownDelivery is Json {
   billed: Int?,
 }
 
-// The office does the counting, and its account is the first.
 fn Delivery.json(self) -> Text {
   json.encode(ShownDelivery {
     date: date_of(@day),
@@ -327,7 +338,7 @@ fn Delivery.json(self) -> Text {
     awaits_count: @sound is none and @sent() > 0,
     sound: @sound,
     broken: @broken,
-    counted_by: @sound.map(_ => 1),
+    counted_by: @counted_by,
     billed: @billed,
   })
 }

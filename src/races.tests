@@ -56,9 +56,9 @@ test "steps that race have the effect of some order of them" (seed: u64) {
   set_time_limit(5m)
   with_server(() => {
     var rng = random.new(seed), first = Model {}
-    stalls = trade.add_stalls()
+    callers = trade.add_callers()
     for step in [0, 1, 2].map(stall => Step.set_pattern(stall, List.filled(7, 10))) + [:fire(50)] {
-      expect trade.take_step(stalls, 0, step).status() == first.apply(step)
+      expect trade.take_step(callers, 0, step).status() == first.apply(step)
     }
 
     // The replies don't show everything, so more than one model may fit them.
@@ -72,7 +72,7 @@ test "steps that race have the effect of some order of them" (seed: u64) {
         var steps = List.filled_by(3, _ => any_step(edit rng, possible[0]))
         if race == 0 { steps[0] = any_round(edit rng, possible[0]) }
         if race == 1 and today >= 7 { steps[0] = :bill(today / 7 * 7 - 7) }
-        statuses = tasks.map(steps, step => trade.take_step(stalls, today, step).status())
+        statuses = tasks.map(steps, step => trade.take_step(callers, today, step).status())
         possible = explanations(possible, steps, statuses)
         expect (steps, statuses, possible.is_empty()) == (steps, statuses, false)
 

@@ -1,7 +1,7 @@
 // Makes up steps for the model, and takes them on the server.
 import json
 import random { Rng }
-import server/scenarios { Reply }
+import server/scenarios { Reply, TestClient }
 import ./model { Kind, Model, Money, Step, date_of }
 import ./scenes { TestStall, office }
 
@@ -38,7 +38,8 @@ pub fn any_count(edit rng: Rng, delivery: model.Delivery) -> Step {
     max(delivery.arrived() + 2 - rng.below(9), 0)
   }
 
-  :count(delivery.stall, delivery.day, sound, max(delivery.sent() - sound, 0) / 2)
+  broken = max(delivery.sent() - sound, 0) / 2
+  :count(delivery.stall, delivery.day, sound, broken, model.Counter.all[rng.below(2)])
 }
 
 // The office may hold cups back, so that either the orders or the makeup cups run short.
@@ -55,11 +56,15 @@ pub fn any_bill(edit rng: Rng, model: Model) -> Step { :bill(7 * rng.below(model
 
 // ## Taking them
 
-pub fn add_stalls() -> List<TestStall> {
-  model.names.map(name => scenes.add_stall(name, storage: 25))
+pub data Callers { stalls: List<TestStall>, carrier: TestClient }
+
+pub fn add_callers() -> Callers {
+  stalls = model.names.map(name => scenes.add_stall(name, storage: 25))
+  Callers { stalls, carrier: scenes.add_account("cal", "carrier") }
 }
 
-pub fn take_step(stalls: [TestStall], today: Int, step: Step) -> Reply {
+pub fn take_step(callers: Callers, today: Int, step: Step) -> Reply {
+  stalls = callers.stalls
   match step {
     :set_pattern(stall, cups) => stalls[stall].put("pattern", model.pattern_json(cups))
     :set_price(stall, cents) => office().put(
@@ -81,10 +86,13 @@ pub fn take_step(stalls: [TestStall], today: Int, step: Step) -> Reply {
     :send(at_most) => office()
       .post("/rounds", json.object().put("date", date_of(today)).put("at_most", at_most).finish())
     :recall => office().delete("/rounds/{date_of(today)}")
-    :count(stall, day, sound, broken) => office().put(
-      "/deliveries/{date_of(day)}/{stalls[stall].id}/count",
-      json.object().put("sound", sound).put("broken", broken).finish(),
-    )
+    :count(stall, day, sound, broken, by) => {
+      counter = if by is :carrier { callers.carrier } else { office() }
+      counter.put(
+        "/deliveries/{date_of(day)}/{stalls[stall].id}/count",
+        json.object().put("sound", sound).put("broken", broken).finish(),
+      )
+    }
     :bill(monday) => office().post("/bills", json.object().put("week", date_of(monday)).finish())
   }
 }
