@@ -85,7 +85,8 @@ A list has up to 500 `items`, and a `next` to pass as `?after=`. A refusal has a
 a `code` too. A write that's sent again with the same `Idempotency-Key` header is only done once, apart
 from a new token. There can be 10,000 stalls, each with up to a million cups in an order, at up to
 10,000.00 a cup. Other writes may have to wait while a round is sent or the bills are made, which is a
-few seconds with that many stalls.
+few seconds with that many stalls. Bills that take over 15 seconds can fail while others are writing.
+Nothing is then saved, and they can be asked for again.
 
 ## What's proved, and what's tested
 ### Proved
