@@ -49,6 +49,14 @@ def check():
     call("DELETE", f"/rounds/{today}", status=204)
     assert call("GET", "/stock")["cups"] == wanted // 2 + 1
 
+    # Half of each order is excess, so that round cut the excesses. This one cuts the basic parts.
+    call("POST", "/rounds", {"date": today, "at_most": wanted // 4 + 1}, 201)
+    shares = [line["share"] for line in call("GET", f"/deliveries?date={today}")["items"][:2]]
+    assert shares == [CUPS // 2 + 1, CUPS // 2]
+    call("PUT", "/stock", {"cups": wanted // 2}, 204)
+    call("DELETE", f"/rounds/{today}", status=204)
+    assert call("GET", "/stock")["cups"] == wanted // 2
+
     billed = call("POST", "/bills", {"week": last_week}, 201)
     assert (billed["bills"], billed["amount"]) == (STALLS, 7 * wanted * PRICE)
     assert len(call("GET", f"/bills?week={last_week}")["items"]) == 500
