@@ -45,7 +45,7 @@ are fired, and 5 of those break, so 25 are owed.
    `chargeable`, and billed when they do arrive. Cups that were lost after it are owed as `free`. A
    delivery that's counted too late for its week goes on the next bill.
 
-So one huge order can't take a short firing from the other stalls' basic parts. That doesn't guard
+Basic parts come first so that one huge order can't take a short firing. That doesn't guard
 against a mistyped pattern or storage, or a stall that inflates them.
 
 A round that was sent too soon can be recalled, which puts its cups back in the stock. But if any

@@ -122,6 +122,7 @@ fn share_orders(supply: Size, needs: [Need]) -> List<DayCups> {
     every i in 0..needs.size { result[i] == needs[i].ordered }
   }
 
+  // Every basic part is met, or else no excess is sent.
   claim if supply >= needs.sum(need => basic_due(need)) {
     every i in 0..needs.size { result[i] >= basic_due(needs[i]) }
   } else {
@@ -132,12 +133,15 @@ fn share_orders(supply: Size, needs: [Need]) -> List<DayCups> {
   excess = ration(supply - basic.sum(), needs.map(need => need.ordered - need.basic()))
   shares = List.filled_by(needs.size, i => DayCups(basic[i] + excess[i]))
 
+  // These say the claims' sums in terms of the lists that were rationed.
   spec all_basic = needs.sum(need => basic_due(need))
   spec all_excess = needs.sum(need => excess_due(need))
   prove needs.map(need => need.basic()).sum() == all_basic
   prove needs.map(need => need.ordered - need.basic()).sum() == all_excess
   prove all_basic + all_excess == needs.sum(need => need.ordered)
   prove shares.sum() == basic.sum() + excess.sum()
+
+  // Either no excess is sent or every basic part is whole, so a share splits back into its parts.
   prove if supply < all_basic {
     every i in 0..needs.size { excess[i] == 0 }
   }
