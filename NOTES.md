@@ -1,25 +1,24 @@
 # Notes
 
 ## Open questions
-SPEC.md is silent on these. Each has the answer that the program gives today.
-
-- **Can cups owed end in any way but delivery?** No. They never expire, and can't be waived or refunded.
-  So after long rain, or a mistyped order whose round wasn't recalled, a stall is sent, and pays for,
-  all that it missed. And one that has stopped ordering, or always orders all that it can store, stays
-  on the list of cups owed, even for replacements that it has paid for.
+None.
 
 ## Rules that must always hold
 1. A change for one date overrides my weekly pattern on that date, and leaves the pattern as it was.
 2. I pay only for sound cups, and never for more than I ordered.
 3. Replacements for cups that I've been billed for are free, and no cup is billed twice.
 4. Makeup cups never push my delivery beyond what I've said I can store.
-5. Every cup that I ordered for a round has either reached me sound, is on its way, or is still owed to me.
+5. Each cup that I ordered for a round is counted just once: as arrived sound, on its way, owed, given up
+   or credited.
 6. A recall never puts a cup in the stock twice, and a round never takes more cups than were fired.
 7. No other stall sees or changes my orders, deliveries or bills.
 8. No stall is sent any of its excess while my basic order is cut. Within each part, I get my
    proportion to within one cup. My basic order is my order, up to the larger of my storage and my
    pattern's cups for that weekday, as they stand when the round is sent. The rest is my excess.
 9. Only the office can change the count of a billed delivery that's more than 14 days old.
+10. I'm credited only for cups that I was billed for and lost, at their billed price, and on one bill only.
+    My credited cups and sound free replacements together never outnumber the billed cups that I lost.
+11. Nothing that I've paid for is ever given up.
 
 ## Other rules
 - There's one kind of cup, with a price for each stall.
@@ -43,20 +42,31 @@ SPEC.md is silent on these. Each has the answer that the program gives today.
   broken before its bill isn't billed, so its replacement is billed in its place, when it arrives sound.
 - Whoever may count a delivery can always lower its count, and only the last count is kept. Raising it
   cancels that many cups owed, whichever delivery they came from. So it can't be raised by more than the
-  stall is still owed, or above what was billed.
+  stall is still owed or has given up, above what was billed, or over cups that were credited against it.
+- Where a recall or a raised count cancels more chargeable cups than are owed, the rest come off those
+  given up, whenever that was. If the count is then lowered again, they're owed, and not given up.
+- Cups owed never expire. Chargeable ones can be given up, and free ones credited, even while the stall
+  is paused. Makeup that's on the way can't be settled.
+- A carry-over limit only acts just before a round in which the stall has an order, even a round with no
+  cups. A recall doesn't bring back what it gave up. Removing a limit that isn't there gets 204.
+- A credit is for good. It's set against the stall's billed deliveries, latest first, as far as each has
+  lost cups that haven't been credited, whether or not those were replaced.
 - A count that was too low stays so after its bill. The cooperative bears its own carrier's slip.
 - A bill for no cups closes a delivery to carriers as any other does. A count that's negative or over
   two million isn't well formed, so it gets 400 even then.
 - A delivery that's waiting for its count is neither billed nor made up.
 - Cups that a carrier brings back only return to the stock by a stocktake.
 - A stocktake may find more cups than were fired. It's believed, and rule 6 counts those as fired.
-- Any carrier sees any delivery, with the cups that it was billed for, but no prices or amounts. It may
-  count any that rule 9 leaves open.
+- Any carrier sees any delivery, with the cups that it was billed for, but no prices, amounts or credits.
+  It may count any that rule 9 leaves open. So the refusal `already_credited` can tell it that some of a
+  delivery's cups were credited, though not for how much money.
 - A stall can only work out totals about the others. Stalls and bills are numbered in order, so it can
   tell roughly how many there are, and a short share depends on what they all ordered.
 - There's no rate limit. The office hands out every token, and can revoke it.
-- A week is billed once, and weeks may be billed in any order. A stall with no counted delivery gets no
-  bill, and one whose cups were all free or broken gets a bill for nothing.
+- A week is billed once, and weeks may be billed in any order. A stall with no counted delivery and no
+  new credit gets no bill, and one whose cups were all free or broken gets a bill for nothing.
+- A credit goes on the next bill that's made, whichever week that's for, even if its cups were priced at
+  nothing. A negative bill is paid by the cooperative, and nothing carries forward.
 - A delivery that's counted after its week was billed goes on the next bill for a later week.
 - Bills' numbers may have gaps.
 - Stalls and accounts are never deleted. A stall leaves by a pause with no end.
