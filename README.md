@@ -52,6 +52,14 @@ A round that was sent too soon can be recalled, which puts its cups back in the 
 stocktake was entered after it was sent, even one that found no difference, the recall leaves the stock
 as it is. **Take stock again when that round's carts come back.**
 
+## Settling cups owed without a delivery
+**Chargeable cups can be given up.** A stall declines some, and is then neither sent nor billed for them.
+That never blocks a correction: a recall or a raised count that cancels more chargeable cups than are
+owed takes the rest off `given_up`.
+
+Settling more cups than are owed of that kind gets 409 `more_than_owed`. Makeup that's on the way can't
+be settled.
+
 ## Routes
 Send JSON, with a bearer token. `ADMIN_TOKEN` is the office's, and the office may call every route. A
 stall reaches only its own rows. No route replaces or revokes `ADMIN_TOKEN`, so to end it, restart every
@@ -74,10 +82,11 @@ copy with another.
 | `POST`, `GET /firings` | `cups` that came out sound | |
 | `GET`, `PUT /stock` | `cups` that were counted in the yard | |
 | `POST /rounds` | Today's `date`, and optionally `at_most` cups, to make a firing last | |
-| `DELETE /rounds/:date` | Undoes today's round, if none of it has been counted and its shortages are still owed | |
+| `DELETE /rounds/:date` | Undoes today's round, if none of it has been counted and its shortages haven't been made up | |
 | `GET /deliveries` | `?date=`, `?stall_id=`, `?awaits_count=` | everyone |
 | `PUT /deliveries/:date/:stall_id/count` | `sound`, `broken` | carrier |
-| `GET /owed` | Each stall's `free` and `chargeable` cups, and the makeup that's `on_the_way` | stall, bookkeeper |
+| `GET /owed` | Each stall's `free` and `chargeable` cups, the makeup that's `on_the_way`, and its total `given_up` | stall, bookkeeper |
+| `POST /stalls/:id/declines` | Chargeable `cups` to give up | stall |
 | `POST /bills` | `week`, as its Monday's date | bookkeeper |
 | `GET /bills`, `/bills/:id` | `?week=`, `?stall_id=` | stall, bookkeeper |
 

@@ -38,6 +38,7 @@ const allowed: List<(Text, List<Role>)> = [
   ("GET /deliveries", [:stall, :carrier, :bookkeeper]),
   ("PUT /deliveries/:date/:stall_id/count", [:carrier]),
   ("GET /owed", [:stall, :bookkeeper]),
+  ("POST /stalls/:id/declines", [:stall]),
   ("POST /bills", [:bookkeeper]),
   ("GET /bills", [:stall, :bookkeeper]),
   ("GET /bills/:id", [:stall, :bookkeeper]),
@@ -87,6 +88,7 @@ fn set_up_stall(name: Str) -> Customer {
   _ = office().delete("/rounds/{week}")
   _ = scenes.send_today()
   _ = office().put("/deliveries/{week}/{stall.id}/count", `{"sound":90,"broken":10}`)
+  _ = stall.keeper.post("/stalls/{stall.id}/declines", `{"cups":1}`)
   scenes.pass_days(7)
   _ = office().post("/bills", json.object().put("week", week).finish())
 

@@ -305,5 +305,30 @@ pub Migrations is db.Schema {
           for each row execute function follow_recall()
         """,
     ).block_rollback(),
+
+    // Cups that are given up come off the sum that `owed_adds_up` holds the chargeable ones to. An
+    // older build would refuse the corrections that take them back.
+    db.step(
+      "add_cups_given_up",
+      """
+        alter table stall add cups_given_up bigint not null default 0 check (cups_given_up >= 0);
+
+        create or replace function follow_stall() returns trigger language plpgsql as $$
+        begin
+          insert into owed_by_deliveries (stall_id, chargeable) values (new.id, -new.cups_given_up);
+          return null;
+        end $$;
+
+        create function follow_given_up() returns trigger language plpgsql as $$
+        begin
+          update owed_by_deliveries set chargeable = chargeable + old.cups_given_up - new.cups_given_up
+          where stall_id = new.id;
+          return null;
+        end $$;
+        create trigger follow_given_up after update on stall
+          for each row when (old.cups_given_up <> new.cups_given_up)
+          execute function follow_given_up()
+        """,
+    ).block_rollback(),
   ]
 }

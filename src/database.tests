@@ -69,6 +69,8 @@ test "the database refuses a delivery without its cups owed, and cups owed witho
       "insert into stall (name, price, storage, owed_free) values ('cy', 1, 1, 5)",
       "update delivery set sound = 80 where date = '2027-03-01' and stall_id = 1",
       "update delivery set sound = 80, broken = 0 where date = '2027-03-01' and stall_id = 2",
+      "update stall set cups_given_up = 1 where id = 1",
+      "insert into stall (name, price, storage, cups_given_up) values ('cy', 1, 1, 5)",
       "update delivery set ordered = 101 where date = '2027-03-08'",
       "delete from delivery where date = '2027-03-08'",
       """
@@ -90,6 +92,10 @@ test "the database refuses a delivery without its cups owed, and cups owed witho
       update stall set owed_free = 10 where id = 1
       """)
       == ""
+
+    // Nor does it let them be given up.
+    expect objection("update stall set owed_free = 0, cups_given_up = 10 where id = 1")
+      .contains("owed_adds_up")
     expect owed_to(ann) == (10, 110) and owed_to(bo) == (0, 100)
   })
 }

@@ -81,5 +81,6 @@ pub fn refused(refusal: Refusal) -> error.Error {
     :already_counted => error.conflict("A delivery has been counted.", code: "already_counted")
     :already_made_up =>
       error.conflict("A round has already made up those cups.", code: "already_made_up")
+    :more_than_owed => error.conflict("That's more cups than are owed.", code: "more_than_owed")
   }
 }

@@ -1,6 +1,6 @@
 // Keeps count of what a stall is charged for and what it's owed. Over all of a stall's deliveries:
 //
-//     cups ordered = cups charged + chargeable cups owed
+//     cups ordered = cups charged + chargeable cups owed + cups given up
 //     cups charged = sound cups   + free cups owed
 //
 // Each function here claims that it moves both sides of those by the same amount. Cups that are on
@@ -13,12 +13,21 @@ import ./units { DayCups }
 
 // The cups that a stall is still waiting for. The free ones replace cups that it has been billed
 // for. The chargeable ones were ordered and never billed, so they're billed when they arrive sound.
-pub data Owed { free: Size, chargeable: Size }
+// `given_up` is the total of the chargeable ones that it has chosen to do without.
+pub data Owed { free: Size, chargeable: Size, given_up: Size = 0 }
 pub Owed is Json
 
 pub Owed is Row {
   free as "owed_free"
   chargeable as "owed_chargeable"
+  given_up as "cups_given_up"
+}
+
+spec fn uncharged(owed: Owed) -> Int { owed.chargeable + owed.given_up }
+
+// A correction only takes back cups that were given up once no chargeable ones are left to cancel.
+spec fn keeps_given_up(before: Owed, after: Owed) -> Bool {
+  after.given_up == min(before.given_up, uncharged(after))
 }
 
 // What became of one order line. `sound` and `broken` are none until they've been counted, and
@@ -60,6 +69,7 @@ pub fn send(edit owed: Owed, ordered: DayCups, load: Load) -> Delivery {
   claim result == Delivery { ordered, load }
   claim owed.free == old owed.free + adds_free(result)
   claim owed.chargeable == old owed.chargeable + adds_chargeable(result)
+  claim owed.given_up == old owed.given_up
 
   owed.free -= load.free_makeup
   owed.chargeable += ordered - load.share - load.chargeable_makeup
@@ -81,6 +91,7 @@ pub type Refusal =
   | more_than_billed
   | already_made_up
   | already_counted
+  | more_than_owed
 
 // Records a delivery's count, in place of any earlier one.
 pub fn record(edit owed: Owed, edit delivery: Delivery, count: Count, by: Counter) {
@@ -91,14 +102,17 @@ pub fn record(edit owed: Owed, edit delivery: Delivery, count: Count, by: Counte
   }
 
   claim owed.free - adds_free(delivery) == old owed.free - adds_free(old delivery)
-  claim owed.chargeable - adds_chargeable(delivery)
-    == old owed.chargeable - adds_chargeable(old delivery)
+  claim uncharged(owed) - adds_chargeable(delivery)
+    == uncharged(old owed) - adds_chargeable(old delivery)
+  claim keeps_given_up(old owed, owed)
 
   // Each cup that's lost is owed. If it was billed, it's owed free.
   spec lost = (old delivery).assumed_sound() - count.sound
   claim if succeeds {
-    owed.free + owed.chargeable == old owed.free + old owed.chargeable + lost
+    owed.free + uncharged(owed) == old owed.free + uncharged(old owed) + lost
   }
+
+  claim if lost >= 0 { owed.given_up == old owed.given_up }
 
   claim if succeeds and delivery.billed is not none { owed.free == old owed.free + lost }
 
@@ -125,7 +139,7 @@ pub fn record(edit owed: Owed, edit delivery: Delivery, count: Count, by: Counte
 
   // A higher count is taken too, unless it goes beyond the bill or the cups that it finds are no
   // longer owed. Those are free cups after the bill or up to the free replacements, and otherwise
-  // chargeable ones.
+  // chargeable ones, which may have been given up.
   spec free_cups = (old delivery).load.free_makeup
   spec free_found = if (old delivery).billed is not none {
     -lost
@@ -138,7 +152,7 @@ pub fn record(edit owed: Owed, edit delivery: Delivery, count: Count, by: Counte
       and count.sound + count.broken <= delivery.load.total()
       and count.sound <= (delivery.billed else count.sound) + free_cups
       and free_found <= old owed.free
-      and -lost - free_found <= old owed.chargeable)
+      and -lost - free_found <= uncharged(old owed))
 
   if delivery.billed is not none and by is :carrier(days) and days > max_days_to_recount {
     fail Refusal.count_closed
@@ -164,35 +178,62 @@ pub fn recall(edit owed: Owed, delivery: Delivery) {
   claim if succeeds {
     delivery.sound is none
       and owed.free == old owed.free - adds_free(delivery)
-      and owed.chargeable == old owed.chargeable - adds_chargeable(delivery)
+      and uncharged(owed) == uncharged(old owed) - adds_chargeable(delivery)
   }
 
-  // It's only refused after a count, or if the shortage that it left is no longer owed.
-  claim succeeds == (delivery.sound is none and adds_chargeable(delivery) <= old owed.chargeable)
+  claim keeps_given_up(old owed, owed)
+
+  // It's only refused after a count, or if the shortage that it left has been made up.
+  claim succeeds == (delivery.sound is none and adds_chargeable(delivery) <= uncharged(old owed))
 
   if delivery.sound is not none { fail Refusal.already_counted }
   load = delivery.load
   owed = owed.plus(load.free_makeup, load.share + load.chargeable_makeup - delivery.ordered)
 }
 
+// Gives up cups that the stall would otherwise be sent and billed for.
+pub fn decline(edit owed: Owed, cups: Size) {
+  claim succeeds == (cups <= old owed.chargeable)
+  claim if fails { owed == old owed }
+  claim if succeeds { owed.given_up == old owed.given_up + cups }
+  claim uncharged(owed) == uncharged(old owed)
+
+  // Nothing that has been paid for is given up.
+  claim owed.free == old owed.free
+
+  if cups > owed.chargeable { fail Refusal.more_than_owed }
+  owed.chargeable -= cups
+  owed.given_up += cups
+}
+
 // What it means for a stall that its cups owed are the sum of what all of its deliveries add.
 pub proof fn nothing_is_lost_or_overcharged(owed: Owed, deliveries: [Delivery]) {
   require owed.free == deliveries.sum(each => adds_free(each))
-  require owed.chargeable == deliveries.sum(each => adds_chargeable(each))
+  require uncharged(owed) == deliveries.sum(each => adds_chargeable(each))
 
-  // Each cup that it ordered has arrived sound, is on its way, or is owed.
+  // Each cup that it ordered has arrived sound, is on its way, is owed or was given up.
   spec ordered = deliveries.sum(each => each.ordered)
   claim ordered
-    == deliveries.sum(each => each.sound else each.load.total()) + owed.free + owed.chargeable
+    == deliveries.sum(each => each.sound else each.load.total())
+      + owed.free
+      + owed.chargeable
+      + owed.given_up
 
-  // It's never billed for more than it ordered, however often the same cups are replaced.
-  claim deliveries.sum(each => each.billed else 0) <= ordered
+  // It's never billed for more than it ordered, however often the same cups are replaced, and no
+  // cup is both billed and given up.
+  claim deliveries.sum(each => each.billed else 0) + owed.given_up <= ordered
 
-  prove ordered == deliveries.sum(each => each.charged()) + owed.chargeable
+  prove ordered == deliveries.sum(each => each.charged()) + uncharged(owed)
 }
 
-// Fails if fewer cups would be owed than none, which means that a later round has sent them.
+// If this cancels more chargeable cups than are owed, the rest come off those that were given up.
+// It fails if there are still too few, which means that they're no longer there to cancel.
 fn Owed.plus(self, free: Int, chargeable: Int) -> Owed {
-  if @free + free < 0 or @chargeable + chargeable < 0 { fail Refusal.already_made_up }
-  Owed { free: @free + free, chargeable: @chargeable + chargeable }
+  taken_back = max(-chargeable - @chargeable, 0)
+  if @free + free < 0 or taken_back > @given_up { fail Refusal.already_made_up }
+  Owed {
+    free: @free + free,
+    chargeable: @chargeable + chargeable + taken_back,
+    given_up: @given_up - taken_back,
+  }
 }

@@ -3,16 +3,21 @@ import random { Rng }
 import server/scenarios { kill, start }
 import ./model { Model, Step }
 import ./scenes { office, with_server }
-import ./trade { any_bill, any_count, any_order, any_round }
+import ./trade { any_bill, any_count, any_order, any_round, any_settlement }
 
 with scenarios, keys.Keys, keys.KeyChecks = scenes.fake_keys()
 
 const days = 24
 
 // A day's steps, each with the status that the model gave it.
-data Day { model: Model, steps: List<(Step, Int)> = [] }
+// `taking_back` has those that took back cups that had been given up.
+data Day { model: Model, steps: List<(Step, Int)> = [], taking_back: List<Step> = [] }
 
-fn Day.add(edit self, step: Step) { @steps.push((step, @model.apply(step))) }
+fn Day.add(edit self, step: Step) {
+  given_up = [0, 1, 2].sum(stall => @model.given_up(stall))
+  @steps.push((step, @model.apply(step)))
+  if [0, 1, 2].sum(stall => @model.given_up(stall)) < given_up { @taking_back.push(step) }
+}
 
 fn Day.trade(edit self, edit rng: Rng, days_between_bills: Int) {
   for _ in 0..rng.below(5) { @add(any_order(edit rng, @model)) }
@@ -21,6 +26,7 @@ fn Day.trade(edit self, edit rng: Rng, days_between_bills: Int) {
   if rng.below(6) == 0 {
     @add(any_round(edit rng, @model))
     @count_any(edit rng)
+    if rng.below(2) == 0 { @add(any_settlement(edit rng, @model)) }
     if rng.below(3) == 0 { @add(:take_stock(rng.below(@model.in_stock + 50))) }
     @add(:recall)
   }
@@ -32,6 +38,7 @@ fn Day.trade(edit self, edit rng: Rng, days_between_bills: Int) {
     if rng.below(5) > 0 { @add(any_count(edit rng, delivery)) }
   }
 
+  if rng.below(2) == 0 { @add(any_settlement(edit rng, @model)) }
   for _ in 0..rng.below(4) { @count_any(edit rng) }
   if rng.below(days_between_bills) == 0 { @add(any_bill(edit rng, @model)) }
   billed = @model.deliveries.filter(each => each.billed is not none)
@@ -51,6 +58,7 @@ fn random_days(seed: u64) -> List<Day> {
     day.trade(edit rng, days_between_bills)
     all.push(day)
     day.steps.clear()
+    day.taking_back.clear()
     day.model.today += 1
   }
 
@@ -103,8 +111,15 @@ test "the random trade has the hard cases" {
           (:count(_, sent_on, _, _, by), _) if day.model.today - sent_on > 14 =>
             met.increment("an old delivery's count by the {by.name}, with {status}")
           (:count(_, _, _, _, _), 409) => met.increment("a refused count")
+          (:decline(_, _), _) => met.increment("a decline, with {status}")
           else => {}
         }
+      }
+
+      for step in day.taking_back {
+        met.increment(
+          "given-up cups taken back by a {if step is :recall { "recall" } else { "count" }}"
+        )
       }
 
       model = day.model
@@ -130,7 +145,7 @@ test "the random trade has the hard cases" {
     }
   }
 
-  expect met.size == 16 and met.all((_, times) => times >= 3)
+  expect met.size == 21 and met.all((_, times) => times >= 3)
 }
 
 test "dates at the ends of the calendar are answered or refused, and never a server error" {

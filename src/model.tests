@@ -1,6 +1,6 @@
 // A plain model of the cooperative, written from NOTES.md and README.md. It calls none of the
-// server's code and keeps no balances: it works out what's owed from all of the deliveries each
-// time. Day 0 is Monday 2027-03-01, and stalls are numbered from 0.
+// server's code and keeps no balance of cups owed: it works that out from all of the deliveries
+// each time. Day 0 is Monday 2027-03-01, and stalls are numbered from 0.
 import json { Json }
 import time { Date }
 
@@ -25,6 +25,7 @@ pub type Step =
   | send(at_most: Int?)
   | recall
   | count(stall: Int, day: Int, sound: Int, broken: Int, by: Counter)
+  | decline(stall: Int, cups: Int)
   | bill(monday: Int)
 
 pub const names: List<Text> = ["ann", "bo", "cy"]
@@ -45,6 +46,7 @@ data Stall {
   storage: Int = 25,
   adjustments: Map<(Kind, Int), Int> = Map(),
   pauses: Map<Int, Int?> = Map(),
+  given_up: Int = 0,
 }
 
 fn Stall.is_paused(self, day: Int) -> Bool {
@@ -96,10 +98,11 @@ pub fn Model.owed(self, stall: Int) -> (Int, Int) {
   own = @deliveries.filter(each => each.stall == stall)
   (
     own.sum(each => each.paid_for() - each.arrived()),
-    own.sum(each => each.ordered - each.paid_for()),
+    own.sum(each => each.ordered - each.paid_for()) - @given_up(stall),
   )
 }
 
+pub fn Model.given_up(self, stall: Int) -> Int { @stalls[stall].given_up }
 pub fn Model.ordered_today(self) -> Int { @stalls.sum(stall => stall.order(@today)) }
 pub fn Model.basic_today(self, stall: Int) -> Int { @stalls[stall].basic_order(@today) }
 pub fn Model.pauses_of(self, stall: Int) -> List<Int> { @stalls[stall].pauses.keys() }
@@ -112,8 +115,10 @@ pub fn Model.apply(edit self, step: Step) -> Int {
   status = after.attempt(step)
   if status >= 400 { return status }
   for stall in 0..names.size {
+    // A correction may cancel more chargeable cups than were owed.
     (free, chargeable) = after.owed(stall)
-    if free < 0 or chargeable < 0 { return 409 }
+    if chargeable < 0 { after.stalls[stall].given_up += chargeable }
+    if free < 0 or after.given_up(stall) < 0 { return 409 }
   }
 
   self = after
@@ -160,6 +165,11 @@ fn Model.attempt(edit self, step: Step) -> Int {
       counted.sound = sound
       counted.broken = broken
       if sound + broken > counted.sent() or sound > counted.paid_for() + counted.free { return 409 }
+    }
+    :decline(stall, cups) => {
+      if cups < 1 { return 400 }
+      if cups > @owed(stall).1 { return 409 }
+      @stalls[stall].given_up += cups
     }
     :bill(monday) => return @bill(monday)
   }
@@ -306,6 +316,7 @@ fn Model.owed_json(self, stall: Int) -> Text {
     .put("free", @owed(stall).0)
     .put("chargeable", @owed(stall).1)
     .put("on_the_way", on_the_way.sum(each => each.free + each.chargeable))
+    .put("given_up", @given_up(stall))
     .finish()
 }
 

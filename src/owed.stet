@@ -1,23 +1,29 @@
-// The cups that each stall is still owed.
+// The cups that each stall is still owed, and settling them without a delivery.
+import error
 import json { Json }
 import sql { Row }
 import server/db { Page, Tx }
 import server/http
-import server/row
 import server/verbs { Verbs }
-import ./access { Reader, User }
+import ./access { Orderer, Reader, User }
+import ./deliveries
 import ./ledger { Owed }
 import ./stalls { Paging }
 
-pub fn add_routes(edit router: http.Router<Text>) { router.query("GET /owed", list_owed) }
+pub fn add_routes(edit router: http.Router<Text>) {
+  router.query("GET /owed", list_owed)
+  router.change("POST /stalls/:id/declines", decline)
+}
 
+// Fails with 404 if there's no such stall, or if the caller is another stall.
 pub fn load<A>(edit tx: Tx, user: User<A>, stall_id: Int) -> Owed {
-  row.required(tx.one<Owed>("select * from {access.stalls(user)} where id = {stall_id}"))
+  error.found(tx.one<Owed>("select * from {access.stalls(user)} where id = {stall_id}"))
 }
 
 pub fn save<A>(edit tx: Tx, user: User<A>, stall_id: Int, owed: Owed) {
   tx.must_change("""
-    update {access.stalls(user)} set owed_free = {owed.free}, owed_chargeable = {owed.chargeable}
+    update {access.stalls(user)}
+    set owed_free = {owed.free}, owed_chargeable = {owed.chargeable}, cups_given_up = {owed.given_up}
     where id = {stall_id}
     """)
 }
@@ -29,15 +35,28 @@ data OwedLine is Json, Row {
   free: Int,
   chargeable: Int,
   on_the_way: Int,
+  given_up: Int,
 }
 
 fn list_owed(user: Reader, edit tx: Tx, paging: Paging) -> Page<OwedLine> {
   lines: sql.Rows<OwedLine> = """
     select id as stall_id, name as stall, owed_free as free, owed_chargeable as chargeable,
+      cups_given_up as given_up,
       (select coalesce(sum(delivery.free_makeup + delivery.chargeable_makeup), 0)::bigint
         from {access.deliveries(user)}
         where delivery.stall_id = stall.id and delivery.awaits_count) as on_the_way
     from {access.stalls(user)}
     """
   tx.page<OwedLine>(lines, "stall_id", paging.page())
+}
+
+// ## Settling
+
+type CupsToSettle = Int where 1 <= it <= 1_000_000_000_000
+data Settlement is Json { cups: CupsToSettle }
+
+fn decline(user: Orderer, edit tx: Tx, id: Int, wanted: Settlement) {
+  var still_owed = load(edit tx, user, id)
+  ledger.decline(edit still_owed, wanted.cups) catch refusal { fail deliveries.refused(refusal) }
+  save(edit tx, user, id, still_owed)
 }

@@ -98,7 +98,7 @@ fn recall_round(office: Office, edit tx: Tx, date: Date) {
 
   in_round = access.deliveries(office).where("date = {date}")
   rows = tx.all<SentDelivery>("""
-    select delivery.*, owed_free, owed_chargeable
+    select delivery.*, owed_free, owed_chargeable, cups_given_up
     from {in_round} join {access.stalls(office)} on stall.id = stall_id order by stall_id
     """)
 

@@ -90,6 +90,12 @@ pub fn owed_to(stall: TestStall) -> (Int, Int) {
   (owed.int_at("items.0.free"), owed.int_at("items.0.chargeable"))
 }
 
+pub fn given_up_by(stall: TestStall) -> Int { stall.keeper.get("/owed").int_at("items.0.given_up") }
+
+pub fn decline(stall: TestStall, cups: Int) -> Reply {
+  stall.keeper.post("/stalls/{stall.id}/declines", json.object().put("cups", cups).finish())
+}
+
 pub fn march(day_of_month: Int) -> Text { "2027-03-{day_of_month.zero_pad(2)}" }
 
 pub fn count_cups(day_of_march: Int, stall: TestStall, sound: Int, broken: Int) -> Reply {

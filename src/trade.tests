@@ -42,14 +42,23 @@ pub fn any_count(edit rng: Rng, delivery: model.Delivery) -> Step {
   :count(delivery.stall, delivery.day, sound, broken, model.Counter.all[rng.below(2)])
 }
 
-// The office may hold cups back, so that either the orders or the makeup cups run short.
+// The office may hold cups back, so that the orders, their excesses or the makeup cups run short.
 pub fn any_round(edit rng: Rng, model: Model) -> Step {
-  match rng.below(6) {
+  match rng.below(7) {
     0 => :send(rng.below(model.ordered_today() + 1))
     1 | 2 => :send(model.ordered_today() + rng.below(8))
+    3 => :send(max(model.ordered_today() - rng.below(8), 0))
     else => :send(none)
   }
 }
+
+// Settles some of what a stall is owed, or all of it, or one cup too many.
+pub fn any_settlement(edit rng: Rng, model: Model) -> Step {
+  stall = rng.below(3)
+  :decline(stall, any_part(edit rng, model.owed(stall).1))
+}
+
+fn any_part(edit rng: Rng, cups: Int) -> Int { [rng.below(cups + 1), cups, cups + 1][rng.below(3)] }
 
 // It may be this week's, or one that has been billed.
 pub fn any_bill(edit rng: Rng, model: Model) -> Step { :bill(7 * rng.below(model.today / 7 + 1)) }
@@ -93,6 +102,7 @@ pub fn take_step(callers: Callers, today: Int, step: Step) -> Reply {
         json.object().put("sound", sound).put("broken", broken).finish(),
       )
     }
+    :decline(stall, cups) => scenes.decline(stalls[stall], cups)
     :bill(monday) => office().post("/bills", json.object().put("week", date_of(monday)).finish())
   }
 }

@@ -1,0 +1,109 @@
+import keys
+import server/scenarios
+import ./scenes {
+  TestStall, add_account, add_daily_stall, bill, count_cups, fire, given_up_by, office, owed_to,
+  pass_days, send_today, stock_after_recall, with_server,
+}
+
+with scenarios, keys.Keys, keys.KeyChecks = scenes.fake_keys()
+
+fn chargeable_and_given_up(stall: TestStall) -> (Int, Int) {
+  (owed_to(stall).1, given_up_by(stall))
+}
+
+// ## Declines
+
+test "a stall declines chargeable cups, and isn't sent them" {
+  with_server(() => {
+    ann = add_daily_stall("ann", 100, storage: 300)
+    _ = fire(20)
+    _ = send_today()
+    _ = count_cups(1, ann, sound: 20, broken: 0)
+    refused = scenes.decline(ann, 81)
+    expect refused.status() == 409 and refused.text_at("code") == "more_than_owed"
+    expect scenes.decline(ann, 1_000_000_000_000).status() == 409
+    for cups in ["0", "-1", "1.5", "1000000000001", "null"] {
+      expect ann.keeper.post("/stalls/1/declines", "\{\"cups\":{cups}}").status() == 400
+    }
+
+    for (other, status) in [
+      (add_account("bea", "bookkeeper"), 403),
+      (add_account("cal", "carrier"), 403),
+      (scenes.add_stall("bo").keeper, 404),
+    ] {
+      expect other.post("/stalls/1/declines", `{"cups":1}`).status() == status
+    }
+
+    expect office().post("/stalls/9/declines", `{"cups":1}`).status() == 404
+    expect chargeable_and_given_up(ann) == (80, 0)
+    expect scenes.decline(ann, 50).status() == 204
+    expect chargeable_and_given_up(ann) == (30, 50)
+
+    pass_days(1)
+    _ = fire(1000)
+    expect send_today().int_at("sent") == 130
+
+    // Those 30 are on the way.
+    expect scenes.decline(ann, 1).text_at("code") == "more_than_owed"
+  })
+}
+
+test "a mistyped order's round can be recalled after its shortage was declined" {
+  with_server(() => {
+    ann = add_daily_stall("ann", 100, storage: 300)
+    _ = ann.keeper.put("/stalls/1/changes/2027-03-01", `{"cups":100100}`)
+    _ = fire(900)
+    _ = send_today()
+    expect scenes.decline(ann, 99_200).status() == 204
+    expect stock_after_recall() == 900 and chargeable_and_given_up(ann) == (0, 0)
+  })
+}
+
+test "a raised count cancels the chargeable cups, and then those that were given up" {
+  with_server(() => {
+    ann = add_daily_stall("ann", 100, storage: 300)
+    _ = fire(100)
+    _ = send_today()
+    _ = count_cups(1, ann, sound: 10, broken: 0)
+    _ = scenes.decline(ann, 60)
+    expect chargeable_and_given_up(ann) == (30, 60)
+    expect count_cups(1, ann, sound: 80, broken: 0).status() == 204
+    expect chargeable_and_given_up(ann) == (0, 20)
+    expect count_cups(1, ann, sound: 100, broken: 0).status() == 204
+    expect chargeable_and_given_up(ann) == (0, 0)
+    pass_days(7)
+    expect bill(1).int_at("cups") == 100
+  })
+}
+
+test "a raised count is refused once the given-up cups run out too" {
+  with_server(() => {
+    ann = add_daily_stall("ann", 100, storage: 300)
+    _ = fire(1000)
+    _ = send_today()
+    _ = count_cups(1, ann, sound: 10, broken: 0)
+    _ = scenes.decline(ann, 60)
+    pass_days(1)
+    expect send_today().int_at("sent") == 130
+    expect count_cups(1, ann, sound: 71, broken: 0).text_at("code") == "already_made_up"
+    expect chargeable_and_given_up(ann) == (0, 60)
+    expect count_cups(1, ann, sound: 70, broken: 0).status() == 204
+    expect chargeable_and_given_up(ann) == (0, 0)
+  })
+}
+
+test "the office declines for a paused stall, but never its free cups" {
+  with_server(() => {
+    ann = add_daily_stall("ann", 100)
+    _ = fire(95)
+    _ = send_today()
+    _ = count_cups(1, ann, sound: 95, broken: 0)
+    _ = ann.keeper.put("/stalls/1/pauses/2027-03-02", `{}`)
+    pass_days(7)
+    _ = bill(1)
+    _ = count_cups(1, ann, sound: 85, broken: 10)
+    expect office().post("/stalls/1/declines", `{"cups":6}`).text_at("code") == "more_than_owed"
+    expect office().post("/stalls/1/declines", `{"cups":5}`).status() == 204
+    expect owed_to(ann) == (10, 0) and given_up_by(ann) == 5
+  })
+}
