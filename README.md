@@ -54,8 +54,10 @@ as it is. **Take stock again when that round's carts come back.**
 
 ## Settling cups owed without a delivery
 **Chargeable cups can be given up.** A stall declines some, and is then neither sent nor billed for them.
-That never blocks a correction: a recall or a raised count that cancels more chargeable cups than are
-owed takes the rest off `given_up`.
+Or it sets a carry-over limit, and gives up those above it just before each round in which it has an
+order. That round's own shortage is owed in full, and its recall doesn't bring the others back.
+Giving up cups never blocks a correction: a recall or a raised count that cancels more chargeable cups
+than are owed takes the rest off `given_up`.
 
 Settling more cups than are owed of that kind gets 409 `more_than_owed`. Makeup that's on the way can't
 be settled.
@@ -73,6 +75,7 @@ copy with another.
 | `POST /stalls` | `name`, `price` of a cup, `storage` in cups | |
 | `PUT /stalls/:id/price` | `price` | |
 | `PUT /stalls/:id/storage` | `storage` | stall |
+| `PUT`, `DELETE /stalls/:id/carry-over` | `cups`, 0 to a million, which the stall shows as `carry_over` while it's set | stall |
 | `PUT /stalls/:id/pattern` | `monday` to `sunday`, each 0 if it's left out | stall |
 | `PUT`, `DELETE /stalls/:id/changes/:date` | `cups` | stall |
 | `PUT`, `DELETE /stalls/:id/extras/:date` | `cups` | stall |

@@ -17,6 +17,8 @@ const allowed: List<(Text, List<Role>)> = [
   ("GET /stalls/:id", [:stall, :bookkeeper]),
   ("PUT /stalls/:id/price", []),
   ("PUT /stalls/:id/storage", [:stall]),
+  ("PUT /stalls/:id/carry-over", [:stall]),
+  ("DELETE /stalls/:id/carry-over", [:stall]),
   ("GET /stalls/:id/pattern", [:stall, :bookkeeper]),
   ("PUT /stalls/:id/pattern", [:stall]),
   ("GET /stalls/:id/changes", [:stall, :bookkeeper]),

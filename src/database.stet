@@ -330,5 +330,9 @@ pub Migrations is db.Schema {
           execute function follow_given_up()
         """,
     ).block_rollback(),
+
+    // An older build would send a stall the cups above its limit, and bill for them.
+    db.step("add_carry_over", "alter table stall add carry_over bigint check (carry_over >= 0)")
+      .block_rollback(),
   ]
 }

@@ -9,7 +9,7 @@
 import json { Json }
 import sql { Row }
 import ./sharing { Load }
-import ./units { DayCups }
+import ./units { Cups, DayCups }
 
 // The cups that a stall is still waiting for. The free ones replace cups that it has been billed
 // for. The chargeable ones were ordered and never billed, so they're billed when they arrive sound.
@@ -204,6 +204,25 @@ pub fn decline(edit owed: Owed, cups: Size) {
   if cups > owed.chargeable { fail Refusal.more_than_owed }
   owed.chargeable -= cups
   owed.given_up += cups
+}
+
+// Gives up the chargeable cups above the stall's limit, if it has set one.
+pub fn carry_over(edit owed: Owed, limit: Cups?) {
+  claim if limit is some(cups) {
+    owed.chargeable == min(old owed.chargeable, cups)
+  } else {
+    owed == old owed
+  }
+
+  claim uncharged(owed) == uncharged(old owed)
+
+  // Nothing that has been paid for is given up.
+  claim owed.free == old owed.free
+
+  if limit is some(cups) and owed.chargeable > cups {
+    owed.given_up += owed.chargeable - cups
+    owed.chargeable = cups
+  }
 }
 
 // What it means for a stall that its cups owed are the sum of what all of its deliveries add.

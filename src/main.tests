@@ -10,13 +10,19 @@ with scenarios, keys.Keys, keys.KeyChecks = scenes.fake_keys()
 const days = 24
 
 // A day's steps, each with the status that the model gave it.
-// `taking_back` has those that took back cups that had been given up.
-data Day { model: Model, steps: List<(Step, Int)> = [], taking_back: List<Step> = [] }
+// `given_up_moves` names those that changed the cups given up, other than by a decline.
+data Day { model: Model, steps: List<(Step, Int)> = [], given_up_moves: List<Text> = [] }
 
 fn Day.add(edit self, step: Step) {
   given_up = [0, 1, 2].sum(stall => @model.given_up(stall))
   @steps.push((step, @model.apply(step)))
-  if [0, 1, 2].sum(stall => @model.given_up(stall)) < given_up { @taking_back.push(step) }
+  if [0, 1, 2].sum(stall => @model.given_up(stall)) == given_up { return }
+  match step {
+    :send(_) => @given_up_moves.push("cups given up above a limit")
+    :recall => @given_up_moves.push("given-up cups taken back by a recall")
+    :count(_, _, _, _, _) => @given_up_moves.push("given-up cups taken back by a count")
+    else => {}
+  }
 }
 
 fn Day.trade(edit self, edit rng: Rng, days_between_bills: Int) {
@@ -26,7 +32,7 @@ fn Day.trade(edit self, edit rng: Rng, days_between_bills: Int) {
   if rng.below(6) == 0 {
     @add(any_round(edit rng, @model))
     @count_any(edit rng)
-    if rng.below(2) == 0 { @add(any_settlement(edit rng, @model)) }
+    for _ in 0..rng.below(4) { @add(any_settlement(edit rng, @model)) }
     if rng.below(3) == 0 { @add(:take_stock(rng.below(@model.in_stock + 50))) }
     @add(:recall)
   }
@@ -42,7 +48,7 @@ fn Day.trade(edit self, edit rng: Rng, days_between_bills: Int) {
   for _ in 0..rng.below(4) { @count_any(edit rng) }
   if rng.below(days_between_bills) == 0 { @add(any_bill(edit rng, @model)) }
   billed = @model.deliveries.filter(each => each.billed is not none)
-  for _ in 0..rng.below(4) { @add(any_count(edit rng, rng.choice(billed) else break)) }
+  for _ in 0..rng.below(7) { @add(any_count(edit rng, rng.choice(billed) else break)) }
 }
 
 fn Day.count_any(edit self, edit rng: Rng) {
@@ -58,7 +64,7 @@ fn random_days(seed: u64) -> List<Day> {
     day.trade(edit rng, days_between_bills)
     all.push(day)
     day.steps.clear()
-    day.taking_back.clear()
+    day.given_up_moves.clear()
     day.model.today += 1
   }
 
@@ -116,12 +122,7 @@ test "the random trade has the hard cases" {
         }
       }
 
-      for step in day.taking_back {
-        met.increment(
-          "given-up cups taken back by a {if step is :recall { "recall" } else { "count" }}"
-        )
-      }
-
+      for move in day.given_up_moves { met.increment(move) }
       model = day.model
       sent = model.deliveries.filter(each => each.day == model.today)
       if not model.rounds.has(model.today) and model.today < days { met.increment("a day off") }
@@ -145,7 +146,7 @@ test "the random trade has the hard cases" {
     }
   }
 
-  expect met.size == 21 and met.all((_, times) => times >= 3)
+  expect met.size == 22 and met.all((_, times) => times >= 3)
 }
 
 test "dates at the ends of the calendar are answered or refused, and never a server error" {

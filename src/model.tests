@@ -16,6 +16,7 @@ pub type Step =
   | set_pattern(stall: Int, cups: List<Int>)
   | set_price(stall: Int, cents: Int)
   | set_storage(stall: Int, cups: Int)
+  | set_carry_over(stall: Int, cups: Int?)
   | adjust(stall: Int, kind: Kind, day: Int, cups: Int)
   | unadjust(stall: Int, kind: Kind, day: Int)
   | pause(stall: Int, first: Int, last: Int?)
@@ -44,6 +45,7 @@ data Stall {
   pattern: List<Int> = [0, 0, 0, 0, 0, 0, 0],
   cents: Int = 150,
   storage: Int = 25,
+  carry_over: Int? = none,
   adjustments: Map<(Kind, Int), Int> = Map(),
   pauses: Map<Int, Int?> = Map(),
   given_up: Int = 0,
@@ -130,6 +132,7 @@ fn Model.attempt(edit self, step: Step) -> Int {
     :set_pattern(stall, cups) => @stalls[stall].pattern = cups
     :set_price(stall, cents) => @stalls[stall].cents = cents
     :set_storage(stall, cups) => @stalls[stall].storage = cups
+    :set_carry_over(stall, cups) => @stalls[stall].carry_over = cups
     :adjust(stall, kind, day, cups) => {
       if @is_too_late(day) or @stalls[stall].is_paused(day) { return 409 }
       @stalls[stall].adjustments[(kind, day)] = cups
@@ -203,6 +206,12 @@ fn Model.send(edit self, at_most: Int?) -> Int {
 
   var supply = min(@in_stock, at_most else @in_stock)
   orders = @stalls.map(stall => stall.order(@today))
+  for stall, ordered in orders {
+    limit = @stalls[stall].carry_over else continue
+    above_limit = @owed(stall).1 - limit
+    if ordered > 0 and above_limit > 0 { @stalls[stall].given_up += above_limit }
+  }
+
   basic = @stalls.map(stall => stall.basic_order(@today))
   for_basic = deal(edit supply, basic)
   for_excess = deal(edit supply, List.filled_by(names.size, i => orders[i] - basic[i]))

@@ -107,3 +107,44 @@ test "the office declines for a paused stall, but never its free cups" {
     expect owed_to(ann) == (10, 0) and given_up_by(ann) == 5
   })
 }
+
+// ## Carry-over limits
+
+test "each round gives up the cups above the limit, and its recall doesn't bring them back" {
+  with_server(() => {
+    ann = add_daily_stall("ann", 200, storage: 600)
+    _ = ann.keeper.put("/stalls/1/carry-over", `{"cups":50}`)
+    for (day, owed) in [(1, (120, 0)), (2, (170, 70)), (3, (170, 190))] {
+      _ = fire(80)
+      _ = send_today()
+      _ = count_cups(day, ann, sound: 80, broken: 0)
+      expect chargeable_and_given_up(ann) == owed
+      pass_days(1)
+    }
+
+    _ = fire(1000)
+    expect send_today().int_at("sent") == 250 and chargeable_and_given_up(ann) == (0, 310)
+    expect stock_after_recall() == 1000 and chargeable_and_given_up(ann) == (50, 310)
+  })
+}
+
+test "a limit moves nothing until a round in which the stall has an order" {
+  with_server(() => {
+    ann = add_daily_stall("ann", 100)
+    _ = send_today()
+    _ = ann.keeper.put("/stalls/1/carry-over", `{"cups":0}`)
+    _ = ann.keeper.put("/stalls/1/changes/2027-03-02", `{"cups":0}`)
+    pass_days(1)
+    _ = send_today()
+    expect chargeable_and_given_up(ann) == (100, 0)
+
+    // This round has no cups either, so its own shortage is just what was given up.
+    pass_days(1)
+    _ = send_today()
+    expect chargeable_and_given_up(ann) == (100, 100)
+    _ = ann.keeper.delete("/stalls/1/carry-over")
+    pass_days(1)
+    _ = send_today()
+    expect chargeable_and_given_up(ann) == (200, 100)
+  })
+}

@@ -10,6 +10,7 @@ with scenarios, keys.Keys, keys.KeyChecks = scenes.fake_keys()
 fn place_orders(stall: TestStall) -> Reply {
   (keeper, path) = (stall.keeper, "/stalls/{stall.id}")
   expect keeper.put("{path}/storage", `{"storage":77}`).status() == 204
+  expect keeper.put("{path}/carry-over", `{"cups":33}`).status() == 204
   expect keeper.put("{path}/changes/2027-03-02", `{"cups":60}`).status() == 204
   expect keeper.put("{path}/extras/2027-03-02", `{"cups":5}`).status() == 204
   expect keeper.put("{path}/pauses/2027-03-03", `{}`).status() == 204

@@ -51,11 +51,10 @@ fn send_round(office: Office, edit tx: Tx, new: NewRound) -> Created<Round> {
   in_stock = stock.cups(edit tx, office)
   supply = min(in_stock, new.at_most else in_stock)
   orders = order_lines.orders_on(edit tx, office, date)
-  needs = orders.map(order => Need {
-    ordered: order.cups,
-    usual: order.usual,
-    storage: order.stall.storage,
-    owed: order.owed,
+  needs = orders.map(order => {
+    var carried = copy order.owed
+    ledger.carry_over(edit carried, order.stall.carry_over)
+    Need { ordered: order.cups, usual: order.usual, storage: order.stall.storage, owed: carried }
   })
 
   loads = sharing.share_out(supply, needs)
@@ -63,7 +62,7 @@ fn send_round(office: Office, edit tx: Tx, new: NewRound) -> Created<Round> {
   var rows = List<NewDelivery>()
   for i, order in orders {
     stall_id = order.stall.id.value
-    var still_owed = copy order.owed
+    var still_owed = copy needs[i].owed
     delivery = ledger.send(edit still_owed, order.cups, loads[i])
     if still_owed != order.owed { owed.save(edit tx, office, stall_id, still_owed) }
     rows.push(NewDelivery {

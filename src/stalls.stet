@@ -17,6 +17,8 @@ pub fn add_routes(edit router: http.Router<Text>) {
   router.query("GET /stalls/:id", show_stall)
   router.change("PUT /stalls/:id/price", set_price)
   router.change("PUT /stalls/:id/storage", set_storage)
+  router.change("PUT /stalls/:id/carry-over", set_carry_over)
+  router.change("DELETE /stalls/:id/carry-over", remove_carry_over)
 }
 
 // Reads a list's `after` and `limit` from the query string.
@@ -24,7 +26,14 @@ pub type Paging = owned.Wanted<500>
 
 pub type Name = Text where 1 <= it.char_count() <= 100
 
-pub data Stall is Json, Row { id: Id<Stalls>, name: Name, price: Price, storage: Cups }
+// `carry_over` is the most chargeable cups that it wants to be owed going into a round.
+pub data Stall is Json, Row {
+  id: Id<Stalls>,
+  name: Name,
+  price: Price,
+  storage: Cups,
+  carry_over: Cups?,
+}
 
 // Fails with 404 if there's no such stall, or if the caller is another stall.
 pub fn find<A>(edit tx: Tx, user: User<A>, id: Int) -> Stall {
@@ -63,4 +72,14 @@ data NewStorage is Json { storage: Cups }
 
 fn set_storage(user: Orderer, edit tx: Tx, id: Int, new: NewStorage) {
   tx.must_change("update {access.stalls(user)} set storage = {new.storage} where id = {id}")
+}
+
+data NewCarryOver is Json { cups: Cups }
+
+fn set_carry_over(user: Orderer, edit tx: Tx, id: Int, new: NewCarryOver) {
+  tx.must_change("update {access.stalls(user)} set carry_over = {new.cups} where id = {id}")
+}
+
+fn remove_carry_over(user: Orderer, edit tx: Tx, id: Int) {
+  tx.must_change("update {access.stalls(user)} set carry_over = null where id = {id}")
 }

@@ -40,3 +40,24 @@ test "a stall sees and changes only itself" {
     expect add_account("cal", "carrier").get("/stalls").status() == 403
   })
 }
+
+test "a stall sets and removes its carry-over limit" {
+  with_server(() => {
+    (ann, bo) = (add_stall("ann").keeper, add_stall("bo").keeper)
+    without_limit = `{"id":1,"name":"ann","price":1.50,"storage":500}`
+    expect ann.get("/stalls/1").body == without_limit
+    for body in [`{"cups":-1}`, `{"cups":1000001}`, `{"cups":null}`, `{}`] {
+      expect ann.put("/stalls/1/carry-over", body).status() == 400
+    }
+
+    expect office().put("/stalls/1/carry-over", `{"cups":1000000}`).status() == 204
+    expect ann.get("/stalls").int_at("items.0.carry_over") == 1_000_000
+    expect ann.put("/stalls/1/carry-over", `{"cups":0}`).status() == 204
+    expect bo.put("/stalls/1/carry-over", `{"cups":5}`).status() == 404
+    expect bo.delete("/stalls/1/carry-over").status() == 404
+    expect ann.get("/stalls/1").int_at("carry_over") == 0
+
+    for _ in 0..2 { expect ann.delete("/stalls/1/carry-over").status() == 204 }
+    expect ann.get("/stalls/1").body == without_limit
+  })
+}

@@ -17,7 +17,7 @@ pub fn any_order(edit rng: Rng, model: Model) -> Step {
   stall = rng.below(3)
   (day, kind) = (model.today + [-1, 0, 0, 0, 1, 2][rng.below(6)], Kind.all[rng.below(2)])
   first = rng.choice(model.pauses_of(stall)) else day
-  match rng.below(12) {
+  match rng.below(13) {
     0 => any_pattern(edit rng, stall)
     1 => :set_price(stall, rng.below(300))
     2 => :set_storage(stall, rng.below(45))
@@ -25,14 +25,15 @@ pub fn any_order(edit rng: Rng, model: Model) -> Step {
     5 => :pause(stall, day, if rng.below(6) == 0 { none } else { day + rng.below(4) })
     6 => :pause(stall, first, max(first, day))
     7 => :unpause(stall, first)
+    8 => :set_carry_over(stall, if rng.below(3) == 0 { none } else { 4 * rng.below(3) })
     else => :adjust(stall, kind, day, rng.below(25))
   }
 }
 
 // Counts a delivery, or counts it again, with a few more or fewer sound cups. Now and then nearly
-// all of them break.
+// all of them break, and more often if some are free.
 pub fn any_count(edit rng: Rng, delivery: model.Delivery) -> Step {
-  sound = if rng.below(10) == 0 {
+  sound = if rng.below(if delivery.free > 0 { 4 } else { 10 }) == 0 {
     rng.below(3)
   } else {
     max(delivery.arrived() + 2 - rng.below(9), 0)
@@ -44,10 +45,11 @@ pub fn any_count(edit rng: Rng, delivery: model.Delivery) -> Step {
 
 // The office may hold cups back, so that the orders, their excesses or the makeup cups run short.
 pub fn any_round(edit rng: Rng, model: Model) -> Step {
-  match rng.below(7) {
+  match rng.below(8) {
     0 => :send(rng.below(model.ordered_today() + 1))
     1 | 2 => :send(model.ordered_today() + rng.below(8))
     3 => :send(max(model.ordered_today() - rng.below(8), 0))
+    4 => :send(model.ordered_today() + [0, 1, 2].sum(stall => model.owed(stall).0) / 2)
     else => :send(none)
   }
 }
@@ -82,6 +84,8 @@ pub fn take_step(callers: Callers, today: Int, step: Step) -> Reply {
     )
     :set_storage(stall, cups) =>
       stalls[stall].put("storage", json.object().put("storage", cups).finish())
+    :set_carry_over(stall, some(cups)) => stalls[stall].put("carry-over", cups_json(cups))
+    :set_carry_over(stall, none) => stalls[stall].delete("carry-over")
     :adjust(stall, kind, day, cups) =>
       stalls[stall].put("{kind.name}/{date_of(day)}", cups_json(cups))
     :unadjust(stall, kind, day) => stalls[stall].delete("{kind.name}/{date_of(day)}")
