@@ -59,6 +59,11 @@ order. That round's own shortage is owed in full, and its recall doesn't bring t
 Giving up cups never blocks a correction: a recall or a raised count that cancels more chargeable cups
 than are owed takes the rest off `given_up`.
 
+**Free cups can be credited,** for good. Each is set against one of the stall's billed deliveries, latest
+first, at that delivery's price. A delivery has room for the cups that it was billed for and has since
+lost, less those already credited. A count that would leave it less than none gets 409
+`already_credited`, even from the office, so check a count before you credit its cups.
+
 Settling more cups than are owed of that kind gets 409 `more_than_owed`. Makeup that's on the way can't
 be settled.
 
@@ -88,8 +93,9 @@ copy with another.
 | `DELETE /rounds/:date` | Undoes today's round, if none of it has been counted and its shortages haven't been made up | |
 | `GET /deliveries` | `?date=`, `?stall_id=`, `?awaits_count=` | everyone |
 | `PUT /deliveries/:date/:stall_id/count` | `sound`, `broken` | carrier |
-| `GET /owed` | Each stall's `free` and `chargeable` cups, the makeup that's `on_the_way`, and its total `given_up` | stall, bookkeeper |
+| `GET /owed` | Each stall's `free` and `chargeable` cups, the makeup that's `on_the_way`, and its totals `given_up` and `credited` | stall, bookkeeper |
 | `POST /stalls/:id/declines` | Chargeable `cups` to give up | stall |
+| `POST /stalls/:id/credits` | Free `cups` to credit. The reply has their `amount` | bookkeeper |
 | `POST /bills` | `week`, as its Monday's date | bookkeeper |
 | `GET /bills`, `/bills/:id` | `?week=`, `?stall_id=` | stall, bookkeeper |
 

@@ -159,6 +159,7 @@ Deliveries is tables.Shared {
   name = "delivery"
   fixed = [
     "date", "stall_id", "price", "storage", "ordered", "share", "free_makeup", "chargeable_makeup",
+    "credited",
   ]
 }
 
@@ -179,3 +180,8 @@ pub fn bills<A>(user: User<A>) -> sql.Writable<Bills, sql.Everyone> {
   own = user.stall_id else return Bills.rows()
   Bills.rows().restrict_to("stall_id = {own}")
 }
+
+pub type Credits {}
+Credits is tables.Shared { name = "credit" }
+
+pub fn credits(_: Bookkeeper) -> sql.Writable<Credits, sql.Everyone> { Credits.rows() }

@@ -41,6 +41,7 @@ const allowed: List<(Text, List<Role>)> = [
   ("PUT /deliveries/:date/:stall_id/count", [:carrier]),
   ("GET /owed", [:stall, :bookkeeper]),
   ("POST /stalls/:id/declines", [:stall]),
+  ("POST /stalls/:id/credits", [:bookkeeper]),
   ("POST /bills", [:bookkeeper]),
   ("GET /bills", [:stall, :bookkeeper]),
   ("GET /bills/:id", [:stall, :bookkeeper]),
@@ -93,6 +94,8 @@ fn set_up_stall(name: Str) -> Customer {
   _ = stall.keeper.post("/stalls/{stall.id}/declines", `{"cups":1}`)
   scenes.pass_days(7)
   _ = office().post("/bills", json.object().put("week", week).finish())
+  _ = office().put("/deliveries/{week}/{stall.id}/count", `{"sound":80,"broken":20}`)
+  _ = scenes.credit(stall, 1)
 
   // A page's cursor is made from a date, and one that two stalls had would look like a leak.
   year = 2028 + index

@@ -1,8 +1,8 @@
-// Works out one stall's bill.
+// Works out one stall's bill, and its credits.
 import sql { Row }
 import time { Date }
 import ./ledger { Delivery }
-import ./units { Money, Price }
+import ./units { DayCups, Money, Price }
 
 pub data Item { date: Date, price: Price, delivery: Delivery }
 pub Item is Row
@@ -61,4 +61,38 @@ pub fn bill(edit items: List<Item>) -> Total {
   }
 
   total
+}
+
+// `cups` has those that are credited against each item, in the same order.
+pub data Credit { cups: List<DayCups>, amount: Money }
+
+// Sets cups against a stall's deliveries, which are given latest first.
+pub fn credit(items: [Item], cups: Size) -> Credit {
+  require cups <= items.sum(item => item.delivery.room_for_credit())
+  claim result.cups.size == items.size and result.cups.sum() == cups
+
+  // Only cups that were billed and lost are credited, once, and at the price that they were billed.
+  claim every i in 0..items.size {
+    items[i].delivery.credited + result.cups[i] <= ledger.billed_and_lost(items[i].delivery)
+  }
+
+  claim result.amount.units
+    == range_list(0, items.size).sum(i => result.cups[i] * items[i].price.units)
+
+  // A delivery is only reached once all that come before it are full.
+  claim every i in 0..items.size {
+    every before in 0..i {
+      result.cups[i] == 0 or result.cups[before] == items[before].delivery.room_for_credit()
+    }
+  }
+
+  var given = Credit { cups: [], amount: 0 }, left = cups
+  for item in items {
+    taken = min(left, item.delivery.room_for_credit())
+    given.cups.push(taken)
+    given.amount += item.price * taken
+    left -= taken
+  }
+
+  given
 }

@@ -334,5 +334,61 @@ pub Migrations is db.Schema {
     // An older build would send a stall the cups above its limit, and bill for them.
     db.step("add_carry_over", "alter table stall add carry_over bigint check (carry_over >= 0)")
       .block_rollback(),
+
+    // A credit has a row for each delivery that it's set against. Triggers add it to that delivery,
+    // take it off the sum of the free cups owed, and keep the sum of the stall's credits.
+    db.step(
+      "create_credit",
+      """
+        create table credit (
+          id bigserial primary key,
+          date date not null,
+          stall_id bigint not null,
+          cups bigint not null check (cups > 0),
+          price numeric(7, 2) not null,
+          bill_id bigint,
+          foreign key (date, stall_id) references delivery,
+          foreign key (stall_id, bill_id) references bill (stall_id, id));
+        create index credit_by_delivery on credit (date, stall_id);
+        create index credit_by_bill on credit (bill_id);
+
+        alter table delivery
+          add credited bigint not null default 0,
+          add constraint credit_fits_loss
+            check (credited between 0 and coalesce(billed - greatest(sound - free_makeup, 0), 0));
+        create or replace function adds_free(d delivery) returns bigint immutable
+          return cups_charged(d) - coalesce(d.sound, d.sent) - d.credited;
+
+        alter table owed_by_deliveries add credited bigint not null default 0, add unique (stall_id, credited);
+        alter table stall
+          add cups_credited bigint not null default 0,
+          add constraint credited_adds_up foreign key (id, cups_credited)
+            references owed_by_deliveries (stall_id, credited) deferrable initially deferred;
+
+        create function follow_credit() returns trigger language plpgsql as $$
+        begin
+          update delivery set credited = credited + new.cups
+          where date = new.date and stall_id = new.stall_id;
+          update owed_by_deliveries set credited = credited + new.cups where stall_id = new.stall_id;
+          return null;
+        end $$;
+        create trigger follow_credit after insert on credit
+          for each row execute function follow_credit()
+        """,
+    ).block_rollback(),
+    db_rules.on_insert(
+      "credit_has_billed_price",
+      "credit",
+      "new.price = (select price from delivery where date = new.date and stall_id = new.stall_id)",
+    ),
+    db_rules.on_update(
+      "credit_is_only_billed_once",
+      "credit",
+      """
+        old.bill_id is null and new.date = old.date and new.stall_id = old.stall_id
+        and new.cups = old.cups and new.price = old.price
+        """,
+    ),
+    db_rules.on_delete("credit_is_kept", "credit", "false"),
   ]
 }

@@ -179,6 +179,44 @@ fn bill_for_anns_cups(stall_id: Int) -> sql.Statement {
     """
 }
 
+// Credits cups of the first stall's delivery, and moves its totals by `free` and `credited`.
+fn credit_of(cups: Int, cents: Int, free: Int, credited: Int) -> sql.Statement {
+  """
+    with added as (insert into credit (date, stall_id, cups, price)
+      values ('2027-03-01', 1, {cups}, {cents}::bigint / 100.0))
+    update stall set owed_free = owed_free + {free}, cups_credited = cups_credited + {credited}
+    where id = 1
+    """
+}
+
+test "the database refuses a credit for cups that weren't billed and lost, or at another price" {
+  with_server(() => {
+    ann = add_daily_stall("ann", 100)
+    _ = fire(1000)
+    _ = send_today()
+    _ = count_cups(1, ann, sound: 95, broken: 5)
+    expect objection(credit_of(1, cents: 150, free: 0, credited: 1)).contains("credit_fits_loss")
+    pass_days(7)
+    _ = bill(1)
+    _ = count_cups(1, ann, sound: 85, broken: 15)
+
+    for (statement, rule) in [
+      (credit_of(11, cents: 150, free: -10, credited: 11), "credit_fits_loss"),
+      (credit_of(4, cents: 200, free: -4, credited: 4), "credit_has_billed_price"),
+      (credit_of(4, cents: 150, free: 0, credited: 4), "owed_adds_up"),
+      (credit_of(4, cents: 150, free: -4, credited: 0), "credited_adds_up"),
+    ] {
+      expect objection(statement).contains(rule)
+    }
+
+    expect objection(credit_of(4, cents: 150, free: -4, credited: 4)) == ""
+    expect objection("update delivery set sound = 92, broken = 0").contains("credit_fits_loss")
+    expect objection("update delivery set credited = 0").contains("owed_adds_up")
+    expect objection("update credit set cups = 3").contains("credit_is_only_billed_once")
+    expect objection("delete from credit").contains("credit_is_kept")
+  })
+}
+
 test "a route that breaks a constraint gets a server error, and saves nothing" {
   // These stand in for bugs in two routes.
   faults: List<Sql> = [

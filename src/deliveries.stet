@@ -79,6 +79,7 @@ pub fn refused(refusal: Refusal) -> error.Error {
     :more_than_billed =>
       error.conflict("That's more sound cups than were billed.", code: "more_than_billed")
     :already_counted => error.conflict("A delivery has been counted.", code: "already_counted")
+    :already_credited => error.conflict("Those cups have been credited.", code: "already_credited")
     :already_made_up =>
       error.conflict("A round has already made up those cups.", code: "already_made_up")
     :more_than_owed => error.conflict("That's more cups than are owed.", code: "more_than_owed")

@@ -1,7 +1,7 @@
 // Keeps count of what a stall is charged for and what it's owed. Over all of a stall's deliveries:
 //
 //     cups ordered = cups charged + chargeable cups owed + cups given up
-//     cups charged = sound cups   + free cups owed
+//     cups charged = sound cups   + free cups owed       + cups credited
 //
 // Each function here claims that it moves both sides of those by the same amount. Cups that are on
 // their way are taken to be sound until they're counted, so that a later round doesn't send them
@@ -13,14 +13,16 @@ import ./units { Cups, DayCups }
 
 // The cups that a stall is still waiting for. The free ones replace cups that it has been billed
 // for. The chargeable ones were ordered and never billed, so they're billed when they arrive sound.
-// `given_up` is the total of the chargeable ones that it has chosen to do without.
-pub data Owed { free: Size, chargeable: Size, given_up: Size = 0 }
+// `given_up` is the total of the chargeable ones that it has chosen to do without, and `credited`
+// is that of the free ones whose price it gets back.
+pub data Owed { free: Size, chargeable: Size, given_up: Size = 0, credited: Size = 0 }
 pub Owed is Json
 
 pub Owed is Row {
   free as "owed_free"
   chargeable as "owed_chargeable"
   given_up as "cups_given_up"
+  credited as "cups_credited"
 }
 
 spec fn uncharged(owed: Owed) -> Int { owed.chargeable + owed.given_up }
@@ -38,9 +40,12 @@ pub data Delivery {
   sound: DayCups? = none,
   broken: DayCups? = none,
   billed: DayCups? = none,
+  credited: DayCups = 0,
 }
   where if billed is some(cups) {
-    sound is some(counted) and counted <= cups + load.free_makeup
+    sound is some(counted) and credited <= cups and counted <= cups - credited + load.free_makeup
+  } else {
+    credited == 0
   }
 
 pub Delivery is Row
@@ -59,8 +64,28 @@ pub fn Delivery.charged(self) -> Int {
   @billed else max(@assumed_sound() - @load.free_makeup, 0)
 }
 
+// The cups that the stall was billed for, and wouldn't be by the count now.
+pub spec fn billed_and_lost(delivery: Delivery) -> Int {
+  billed = delivery.billed else return 0
+  billed - ((delivery.sound else 0) - sound_replacements(delivery))
+}
+
+spec fn sound_replacements(delivery: Delivery) -> Int {
+  min(delivery.sound else 0, delivery.load.free_makeup)
+}
+
+pub fn Delivery.room_for_credit(self) -> DayCups {
+  claim result == billed_and_lost(self) - @credited
+
+  billed = @billed else return 0
+  billed - max(@assumed_sound() - @load.free_makeup, 0) - @credited
+}
+
 // What the delivery adds to each kind of cups owed. It's negative where it makes cups up.
-spec fn adds_free(delivery: Delivery) -> Int { delivery.charged() - delivery.assumed_sound() }
+spec fn adds_free(delivery: Delivery) -> Int {
+  delivery.charged() - delivery.assumed_sound() - delivery.credited
+}
+
 spec fn adds_chargeable(delivery: Delivery) -> Int { delivery.ordered - delivery.charged() }
 
 pub fn send(edit owed: Owed, ordered: DayCups, load: Load) -> Delivery {
@@ -69,7 +94,7 @@ pub fn send(edit owed: Owed, ordered: DayCups, load: Load) -> Delivery {
   claim result == Delivery { ordered, load }
   claim owed.free == old owed.free + adds_free(result)
   claim owed.chargeable == old owed.chargeable + adds_chargeable(result)
-  claim owed.given_up == old owed.given_up
+  claim owed.given_up == old owed.given_up and owed.credited == old owed.credited
 
   owed.free -= load.free_makeup
   owed.chargeable += ordered - load.share - load.chargeable_makeup
@@ -89,6 +114,7 @@ pub type Refusal =
   | count_closed
   | more_than_sent
   | more_than_billed
+  | already_credited
   | already_made_up
   | already_counted
   | more_than_owed
@@ -104,7 +130,7 @@ pub fn record(edit owed: Owed, edit delivery: Delivery, count: Count, by: Counte
   claim owed.free - adds_free(delivery) == old owed.free - adds_free(old delivery)
   claim uncharged(owed) - adds_chargeable(delivery)
     == uncharged(old owed) - adds_chargeable(old delivery)
-  claim keeps_given_up(old owed, owed)
+  claim keeps_given_up(old owed, owed) and owed.credited == old owed.credited
 
   // Each cup that's lost is owed. If it was billed, it's owed free.
   spec lost = (old delivery).assumed_sound() - count.sound
@@ -137,9 +163,9 @@ pub fn record(edit owed: Owed, edit delivery: Delivery, count: Count, by: Counte
     succeeds
   }
 
-  // A higher count is taken too, unless it goes beyond the bill or the cups that it finds are no
-  // longer owed. Those are free cups after the bill or up to the free replacements, and otherwise
-  // chargeable ones, which may have been given up.
+  // A higher count is taken too, unless it goes beyond the bill less its credits, or the cups that
+  // it finds are no longer owed. Those are free cups after the bill or up to the free replacements,
+  // and otherwise chargeable ones, which may have been given up.
   spec free_cups = (old delivery).load.free_makeup
   spec free_found = if (old delivery).billed is not none {
     -lost
@@ -150,9 +176,16 @@ pub fn record(edit owed: Owed, edit delivery: Delivery, count: Count, by: Counte
   claim succeeds
     == (not is_closed
       and count.sound + count.broken <= delivery.load.total()
-      and count.sound <= (delivery.billed else count.sound) + free_cups
+      and count.sound <= (delivery.billed else count.sound) - delivery.credited + free_cups
       and free_found <= old owed.free
       and -lost - free_found <= uncharged(old owed))
+
+  // A count that finds credited cups is told so, even if they're no longer owed either.
+  claim (fails Refusal.already_credited)
+    == (not is_closed
+      and count.sound + count.broken <= delivery.load.total()
+      and delivery.billed is some(billed)
+      and billed - delivery.credited < count.sound - free_cups <= billed)
 
   if delivery.billed is not none and by is :carrier(days) and days > max_days_to_recount {
     fail Refusal.count_closed
@@ -160,9 +193,11 @@ pub fn record(edit owed: Owed, edit delivery: Delivery, count: Count, by: Counte
 
   if count.sound + count.broken > delivery.load.total() { fail Refusal.more_than_sent }
 
-  // A bill is final, so cups that turn up after it could never be charged for.
-  if delivery.billed is some(billed) and count.sound > billed + delivery.load.free_makeup {
-    fail Refusal.more_than_billed
+  // Bills and credits are final, so cups that turn up after them could never be charged for.
+  if delivery.billed is some(billed) {
+    billable = count.sound - delivery.load.free_makeup
+    if billable > billed { fail Refusal.more_than_billed }
+    if billable > billed - delivery.credited { fail Refusal.already_credited }
   }
 
   counted = Delivery { ..delivery, sound: count.sound, broken: count.broken }
@@ -181,7 +216,7 @@ pub fn recall(edit owed: Owed, delivery: Delivery) {
       and uncharged(owed) == uncharged(old owed) - adds_chargeable(delivery)
   }
 
-  claim keeps_given_up(old owed, owed)
+  claim keeps_given_up(old owed, owed) and owed.credited == old owed.credited
 
   // It's only refused after a count, or if the shortage that it left has been made up.
   claim succeeds == (delivery.sound is none and adds_chargeable(delivery) <= uncharged(old owed))
@@ -199,7 +234,7 @@ pub fn decline(edit owed: Owed, cups: Size) {
   claim uncharged(owed) == uncharged(old owed)
 
   // Nothing that has been paid for is given up.
-  claim owed.free == old owed.free
+  claim owed.free == old owed.free and owed.credited == old owed.credited
 
   if cups > owed.chargeable { fail Refusal.more_than_owed }
   owed.chargeable -= cups
@@ -217,7 +252,7 @@ pub fn carry_over(edit owed: Owed, limit: Cups?) {
   claim uncharged(owed) == uncharged(old owed)
 
   // Nothing that has been paid for is given up.
-  claim owed.free == old owed.free
+  claim owed.free == old owed.free and owed.credited == old owed.credited
 
   if limit is some(cups) and owed.chargeable > cups {
     owed.given_up += owed.chargeable - cups
@@ -225,22 +260,45 @@ pub fn carry_over(edit owed: Owed, limit: Cups?) {
   }
 }
 
+// Settles free cups in money. `billing.credit` says which deliveries they're credited against.
+pub fn credit(edit owed: Owed, cups: Size) {
+  claim succeeds == (cups <= old owed.free)
+  claim if fails { owed == old owed }
+  claim if succeeds { owed.credited == old owed.credited + cups }
+  claim owed.free + owed.credited == old owed.free + old owed.credited
+  claim owed.chargeable == old owed.chargeable and owed.given_up == old owed.given_up
+
+  if cups > owed.free { fail Refusal.more_than_owed }
+  owed.free -= cups
+  owed.credited += cups
+}
+
 // What it means for a stall that its cups owed are the sum of what all of its deliveries add.
 pub proof fn nothing_is_lost_or_overcharged(owed: Owed, deliveries: [Delivery]) {
   require owed.free == deliveries.sum(each => adds_free(each))
   require uncharged(owed) == deliveries.sum(each => adds_chargeable(each))
+  require owed.credited == deliveries.sum(each => each.credited)
 
-  // Each cup that it ordered has arrived sound, is on its way, is owed or was given up.
+  // Each cup that it ordered has arrived sound, is on its way, is owed, or was given up or
+  // credited.
   spec ordered = deliveries.sum(each => each.ordered)
   claim ordered
     == deliveries.sum(each => each.sound else each.load.total())
       + owed.free
       + owed.chargeable
       + owed.given_up
+      + owed.credited
 
   // It's never billed for more than it ordered, however often the same cups are replaced, and no
   // cup is both billed and given up.
   claim deliveries.sum(each => each.billed else 0) + owed.given_up <= ordered
+
+  // No cup that it lost is both credited and replaced, or either of those twice.
+  claim owed.credited + deliveries.sum(each => sound_replacements(each))
+    <= deliveries.sum(each => billed_and_lost(each))
+
+  // Its deliveries have room to credit all of the free cups that it's owed.
+  claim owed.free <= deliveries.sum(each => each.room_for_credit())
 
   prove ordered == deliveries.sum(each => each.charged()) + uncharged(owed)
 }
@@ -251,6 +309,7 @@ fn Owed.plus(self, free: Int, chargeable: Int) -> Owed {
   taken_back = max(-chargeable - @chargeable, 0)
   if @free + free < 0 or taken_back > @given_up { fail Refusal.already_made_up }
   Owed {
+    ..self,
     free: @free + free,
     chargeable: @chargeable + chargeable + taken_back,
     given_up: @given_up - taken_back,

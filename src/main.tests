@@ -49,6 +49,7 @@ fn Day.trade(edit self, edit rng: Rng, days_between_bills: Int) {
   if rng.below(days_between_bills) == 0 { @add(any_bill(edit rng, @model)) }
   billed = @model.deliveries.filter(each => each.billed is not none)
   for _ in 0..rng.below(7) { @add(any_count(edit rng, rng.choice(billed) else break)) }
+  if rng.below(2) == 0 { @add(any_settlement(edit rng, @model)) }
 }
 
 fn Day.count_any(edit self, edit rng: Rng) {
@@ -117,6 +118,7 @@ test "the random trade has the hard cases" {
           (:count(_, sent_on, _, _, by), _) if day.model.today - sent_on > 14 =>
             met.increment("an old delivery's count by the {by.name}, with {status}")
           (:count(_, _, _, _, _), 409) => met.increment("a refused count")
+          (:credit(_, _), _) => met.increment("a credit, with {status}")
           (:decline(_, _), _) => met.increment("a decline, with {status}")
           else => {}
         }
@@ -146,7 +148,7 @@ test "the random trade has the hard cases" {
     }
   }
 
-  expect met.size == 22 and met.all((_, times) => times >= 3)
+  expect met.size == 25 and met.all((_, times) => times >= 3)
 }
 
 test "dates at the ends of the calendar are answered or refused, and never a server error" {

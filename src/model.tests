@@ -27,6 +27,7 @@ pub type Step =
   | recall
   | count(stall: Int, day: Int, sound: Int, broken: Int, by: Counter)
   | decline(stall: Int, cups: Int)
+  | credit(stall: Int, cups: Int)
   | bill(monday: Int)
 
 pub const names: List<Text> = ["ann", "bo", "cy"]
@@ -82,6 +83,9 @@ pub fn Delivery.sent(self) -> Int { @share + @free + @chargeable }
 pub fn Delivery.arrived(self) -> Int { @sound else @sent() }
 fn Delivery.paid_for(self) -> Int { @billed else max(@arrived() - @free, 0) }
 
+// One cup that was credited, against the delivery of `day`.
+data CreditedCup { stall: Int, day: Int, cents: Int }
+
 data Bill { id: Int, monday: Int, stall: Int }
 
 pub data Model {
@@ -91,6 +95,7 @@ pub data Model {
   rounds: Set<Int> = Set(),
   is_stock_taken_since_round: Bool = false,
   deliveries: List<Delivery> = [],
+  credits: List<CreditedCup> = [],
   billed_weeks: Set<Int> = Set(),
   bills: List<Bill> = [],
 }
@@ -99,11 +104,19 @@ pub data Model {
 pub fn Model.owed(self, stall: Int) -> (Int, Int) {
   own = @deliveries.filter(each => each.stall == stall)
   (
-    own.sum(each => each.paid_for() - each.arrived()),
+    own.sum(each => each.paid_for() - each.arrived()) - @credited(stall),
     own.sum(each => each.ordered - each.paid_for()) - @given_up(stall),
   )
 }
 
+fn Model.room(self, delivery: Delivery) -> Int {
+  billed = delivery.billed else return 0
+  billed
+    - Delivery { ..delivery, billed: none }.paid_for()
+    - @credits.count(cup => cup.stall == delivery.stall and cup.day == delivery.day)
+}
+
+fn Model.credited(self, stall: Int) -> Int { @credits.count(cup => cup.stall == stall) }
 pub fn Model.given_up(self, stall: Int) -> Int { @stalls[stall].given_up }
 pub fn Model.ordered_today(self) -> Int { @stalls.sum(stall => stall.order(@today)) }
 pub fn Model.basic_today(self, stall: Int) -> Int { @stalls[stall].basic_order(@today) }
@@ -168,12 +181,14 @@ fn Model.attempt(edit self, step: Step) -> Int {
       counted.sound = sound
       counted.broken = broken
       if sound + broken > counted.sent() or sound > counted.paid_for() + counted.free { return 409 }
+      if @room(@deliveries[at]) < 0 { return 409 }
     }
     :decline(stall, cups) => {
       if cups < 1 { return 400 }
       if cups > @owed(stall).1 { return 409 }
       @stalls[stall].given_up += cups
     }
+    :credit(stall, cups) => return @credit(stall, cups)
     :bill(monday) => return @bill(monday)
   }
 
@@ -253,6 +268,18 @@ fn Model.recall(edit self) -> Int {
   204
 }
 
+fn Model.credit(edit self, stall: Int, cups: Int) -> Int {
+  if cups < 1 { return 400 }
+  if cups > @owed(stall).0 { return 409 }
+  for _ in 0..cups {
+    with_room = @deliveries.filter(each => each.stall == stall and @room(each) > 0)
+    latest = with_room.max_by(each => each.day) else panic("a free cup was billed and lost")
+    @credits.push(CreditedCup { stall, day: latest.day, cents: latest.cents })
+  }
+
+  201
+}
+
 fn Model.bill(edit self, monday: Int) -> Int {
   if @today < monday + 7 or @billed_weeks.has(monday) { return 409 }
   @billed_weeks.add(monday)
@@ -326,6 +353,7 @@ fn Model.owed_json(self, stall: Int) -> Text {
     .put("chargeable", @owed(stall).1)
     .put("on_the_way", on_the_way.sum(each => each.free + each.chargeable))
     .put("given_up", @given_up(stall))
+    .put("credited", @credited(stall))
     .finish()
 }
 

@@ -2,17 +2,21 @@
 import error
 import json { Json }
 import sql { Row }
+import time { Date }
 import server/db { Page, Tx }
-import server/http
+import server/http { Created }
 import server/verbs { Verbs }
-import ./access { Orderer, Reader, User }
+import ./access { Bookkeeper, Orderer, Reader, User }
+import ./billing { Item }
 import ./deliveries
 import ./ledger { Owed }
 import ./stalls { Paging }
+import ./units { DayCups, Money, Price }
 
 pub fn add_routes(edit router: http.Router<Text>) {
   router.query("GET /owed", list_owed)
   router.change("POST /stalls/:id/declines", decline)
+  router.change("POST /stalls/:id/credits", credit)
 }
 
 // Fails with 404 if there's no such stall, or if the caller is another stall.
@@ -23,7 +27,8 @@ pub fn load<A>(edit tx: Tx, user: User<A>, stall_id: Int) -> Owed {
 pub fn save<A>(edit tx: Tx, user: User<A>, stall_id: Int, owed: Owed) {
   tx.must_change("""
     update {access.stalls(user)}
-    set owed_free = {owed.free}, owed_chargeable = {owed.chargeable}, cups_given_up = {owed.given_up}
+    set owed_free = {owed.free}, owed_chargeable = {owed.chargeable},
+      cups_given_up = {owed.given_up}, cups_credited = {owed.credited}
     where id = {stall_id}
     """)
 }
@@ -36,12 +41,13 @@ data OwedLine is Json, Row {
   chargeable: Int,
   on_the_way: Int,
   given_up: Int,
+  credited: Int,
 }
 
 fn list_owed(user: Reader, edit tx: Tx, paging: Paging) -> Page<OwedLine> {
   lines: sql.Rows<OwedLine> = """
     select id as stall_id, name as stall, owed_free as free, owed_chargeable as chargeable,
-      cups_given_up as given_up,
+      cups_given_up as given_up, cups_credited as credited,
       (select coalesce(sum(delivery.free_makeup + delivery.chargeable_makeup), 0)::bigint
         from {access.deliveries(user)}
         where delivery.stall_id = stall.id and delivery.awaits_count) as on_the_way
@@ -59,4 +65,30 @@ fn decline(user: Orderer, edit tx: Tx, id: Int, wanted: Settlement) {
   var still_owed = load(edit tx, user, id)
   ledger.decline(edit still_owed, wanted.cups) catch refusal { fail deliveries.refused(refusal) }
   save(edit tx, user, id, still_owed)
+}
+
+data Credited is Json { cups: Int, amount: Money }
+
+// A trigger adds each of these to its delivery's `credited`.
+data NewCredit is Row { date: Date, stall_id: Int, cups: DayCups, price: Price }
+
+fn credit(bookkeeper: Bookkeeper, edit tx: Tx, id: Int, wanted: Settlement) -> Created<Credited> {
+  var still_owed = load(edit tx, bookkeeper, id)
+  ledger.credit(edit still_owed, wanted.cups) catch refusal { fail deliveries.refused(refusal) }
+
+  items = tx.all<Item>("""
+    select * from {access.deliveries(bookkeeper)}
+    where stall_id = {id} and billed is not null order by date desc
+    """)
+  given = billing.credit(items, wanted.cups)
+  rows = List.filled_by(items.size, i => NewCredit {
+    date: items[i].date,
+    stall_id: id,
+    cups: given.cups[i],
+    price: items[i].price,
+  })
+
+  _ = tx.insert_all(access.credits(bookkeeper), rows.filter(row => row.cups > 0))
+  save(edit tx, bookkeeper, id, still_owed)
+  Created(Credited { cups: wanted.cups, amount: given.amount })
 }

@@ -148,3 +148,91 @@ test "a limit moves nothing until a round in which the stall has an order" {
     expect chargeable_and_given_up(ann) == (200, 100)
   })
 }
+
+// ## Credits
+
+fn free_and_credited(stall: TestStall) -> (Int, Int) {
+  (owed_to(stall).0, stall.keeper.get("/owed").int_at("items.0.credited"))
+}
+
+fn set_price(price: Str) {
+  expect office().put("/stalls/1/price", "\{\"price\":{price}}").status() == 204
+}
+
+// Ann was billed for 100 cups at 0.80 and 100 at 1.00, and has left. 10 and 6 turned out broken.
+fn ann_after_leaving() -> TestStall {
+  ann = add_daily_stall("ann", 100, storage: 100)
+  _ = ann.keeper.put("/stalls/1/pauses/2027-03-03", `{}`)
+  _ = fire(200)
+  for (day, price) in [(1, "0.80"), (2, "1.00")] {
+    set_price(price)
+    _ = send_today()
+    _ = count_cups(day, ann, sound: 100, broken: 0)
+    pass_days(1)
+  }
+
+  pass_days(5)
+  expect bill(1).json_at("amount") == "180.00"
+  _ = count_cups(1, ann, sound: 90, broken: 10)
+  _ = count_cups(2, ann, sound: 94, broken: 6)
+  set_price("2.00")
+  ann
+}
+
+test "free cups are credited at their billed prices, latest first" {
+  with_server(() => {
+    (ann, bea) = (ann_after_leaving(), add_account("bea", "bookkeeper"))
+    expect ann.keeper.post("/stalls/1/credits", `{"cups":1}`).status() == 403
+    expect bea.post("/stalls/9/credits", `{"cups":1}`).status() == 404
+    for cups in [0, -1, 1_000_000_000_001] { expect scenes.credit(ann, cups).status() == 400 }
+    expect scenes.credit(ann, 1_000_000_000_000).status() == 409
+    refused = bea.post("/stalls/1/credits", `{"cups":17}`)
+    expect refused.status() == 409 and refused.text_at("code") == "more_than_owed"
+    expect free_and_credited(ann) == (16, 0)
+
+    credited = bea.post("/stalls/1/credits", `{"cups":9}`)
+    expect credited.status() == 201 and credited.body == `{"cups":9,"amount":8.40}`
+    expect free_and_credited(ann) == (7, 9)
+    expect scenes.credit(ann, 7).body == `{"cups":7,"amount":5.60}`
+    expect free_and_credited(ann) == (0, 16)
+  })
+}
+
+test "a count can't find cups that have been credited" {
+  with_server(() => {
+    ann = ann_after_leaving()
+    _ = scenes.credit(ann, 9)
+    refused = count_cups(2, ann, sound: 95, broken: 5)
+    expect refused.status() == 409 and refused.text_at("code") == "already_credited"
+    expect count_cups(1, ann, sound: 98, broken: 2).text_at("code") == "already_credited"
+    expect count_cups(1, ann, sound: 98, broken: 3).text_at("code") == "more_than_sent"
+    expect free_and_credited(ann) == (7, 9)
+    expect count_cups(1, ann, sound: 97, broken: 3).status() == 204
+    expect free_and_credited(ann) == (0, 9)
+  })
+}
+
+test "cups that were replaced leave a delivery its room, and can't be credited too" {
+  with_server(() => {
+    ann = ann_after_leaving()
+    _ = ann.keeper.delete("/stalls/1/pauses/2027-03-03")
+    _ = ann.keeper.put("/stalls/1/storage", `{"storage":110}`)
+    _ = fire(1000)
+    _ = send_today()
+    _ = count_cups(8, ann, sound: 110, broken: 0)
+    expect scenes.credit(ann, 7).text_at("code") == "more_than_owed"
+    expect scenes.credit(ann, 6).body == `{"cups":6,"amount":6.00}`
+    expect count_cups(1, ann, sound: 91, broken: 9).text_at("code") == "already_made_up"
+  })
+}
+
+test "a credit that's sent again with its key is only given once" {
+  with_server(() => {
+    (ann, again) = (ann_after_leaving(), office().with_header("idempotency-key", "one credit"))
+    for _ in 0..2 {
+      expect again.post("/stalls/1/credits", `{"cups":7}`).body == `{"cups":7,"amount":6.80}`
+    }
+
+    expect free_and_credited(ann) == (9, 7)
+  })
+}

@@ -97,7 +97,7 @@ fn recall_round(office: Office, edit tx: Tx, date: Date) {
 
   in_round = access.deliveries(office).where("date = {date}")
   rows = tx.all<SentDelivery>("""
-    select delivery.*, owed_free, owed_chargeable, cups_given_up
+    select delivery.*, owed_free, owed_chargeable, cups_given_up, cups_credited
     from {in_round} join {access.stalls(office)} on stall.id = stall_id order by stall_id
     """)
 

@@ -20,7 +20,7 @@ test "a short firing is shared, and later rounds make it up as storage allows" {
     _ = fire(1000)
     expect send_today().int_at("sent") == 430
     expect office().get("/owed").json_at("items.0")
-      == `{"stall_id":1,"stall":"ann","free":0,"chargeable":20,"on_the_way":30,"given_up":0}`
+      == `{"stall_id":1,"stall":"ann","free":0,"chargeable":20,"on_the_way":30,"given_up":0,"credited":0}`
     expect owed_to(bo) == (0, 0)
 
     pass_days(1)

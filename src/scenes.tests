@@ -96,6 +96,10 @@ pub fn decline(stall: TestStall, cups: Int) -> Reply {
   stall.keeper.post("/stalls/{stall.id}/declines", json.object().put("cups", cups).finish())
 }
 
+pub fn credit(stall: TestStall, cups: Int) -> Reply {
+  office().post("/stalls/{stall.id}/credits", json.object().put("cups", cups).finish())
+}
+
 pub fn march(day_of_month: Int) -> Text { "2027-03-{day_of_month.zero_pad(2)}" }
 
 pub fn count_cups(day_of_march: Int, stall: TestStall, sound: Int, broken: Int) -> Reply {

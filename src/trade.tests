@@ -57,7 +57,12 @@ pub fn any_round(edit rng: Rng, model: Model) -> Step {
 // Settles some of what a stall is owed, or all of it, or one cup too many.
 pub fn any_settlement(edit rng: Rng, model: Model) -> Step {
   stall = rng.below(3)
-  :decline(stall, any_part(edit rng, model.owed(stall).1))
+  (free, chargeable) = model.owed(stall)
+  if rng.below(if free > 0 { 2 } else { 10 }) == 0 {
+    :credit(stall, any_part(edit rng, free))
+  } else {
+    :decline(stall, any_part(edit rng, chargeable))
+  }
 }
 
 fn any_part(edit rng: Rng, cups: Int) -> Int { [rng.below(cups + 1), cups, cups + 1][rng.below(3)] }
@@ -107,6 +112,7 @@ pub fn take_step(callers: Callers, today: Int, step: Step) -> Reply {
       )
     }
     :decline(stall, cups) => scenes.decline(stalls[stall], cups)
+    :credit(stall, cups) => scenes.credit(stalls[stall], cups)
     :bill(monday) => office().post("/bills", json.object().put("week", date_of(monday)).finish())
   }
 }
