@@ -64,6 +64,10 @@ first, at that delivery's price. A delivery has room for the cups that it was bi
 lost, less those already credited. A count that would leave it less than none gets 409
 `already_credited`, even from the office, so check a count before you credit its cups.
 
+A credit goes on the stall's bill in the next billing, whichever week that's for, even if it has no
+delivery to bill. A bill's `amount` is its `lines` less its `credit`, and a full bill lists its `credits`,
+one for each delivery. If the amount is negative, the cooperative pays it, and nothing carries forward.
+
 Settling more cups than are owed of that kind gets 409 `more_than_owed`. Makeup that's on the way can't
 be settled.
 

@@ -185,3 +185,8 @@ pub type Credits {}
 Credits is tables.Shared { name = "credit" }
 
 pub fn credits(_: Bookkeeper) -> sql.Writable<Credits, sql.Everyone> { Credits.rows() }
+
+pub fn given_credits(user: Reader) -> sql.Rows<Credits> {
+  own = user.stall_id else return Credits.rows().read_only()
+  Credits.rows().where("stall_id = {own}").read_only()
+}

@@ -95,7 +95,12 @@ fn set_up_stall(name: Str) -> Customer {
   scenes.pass_days(7)
   _ = office().post("/bills", json.object().put("week", week).finish())
   _ = office().put("/deliveries/{week}/{stall.id}/count", `{"sound":80,"broken":20}`)
+
+  // The credit is billed here, or the billing in the next stall's set-up would take it.
   _ = scenes.credit(stall, 1)
+  next_week = scenes.today()
+  scenes.pass_days(7)
+  _ = office().post("/bills", json.object().put("week", next_week).finish())
 
   // A page's cursor is made from a date, and one that two stalls had would look like a leak.
   year = 2028 + index

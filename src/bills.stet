@@ -28,7 +28,10 @@ data Week is Json { week: Date }
 data BilledWeek is Json { week: Date, bills: Int, cups: Int, amount: Money, awaiting_count: Int }
 
 data Unbilled is Row { stall_id: Int, item: Item }
-data NewBill is Row { stall_id: Int, week: Date, total: Total }
+data UnbilledCredit is Row { stall_id: Int, amount: Money }
+
+// The total's amount is after the credit.
+data NewBill is Row { stall_id: Int, week: Date, total: Total, credit: Money = 0 }
 
 // The cups that one delivery is billed for.
 data Mark { date: Date, stall_id: Int, billed: Int }
@@ -54,19 +57,36 @@ fn bill_week(bookkeeper: Bookkeeper, edit tx: Tx, wanted: Week) -> Created<Bille
     select * from {due} where sound is not null and bill_id is null order by stall_id, date
     """)
 
-  var bills = List<NewBill>(), marks = List<Mark>()
+  var by_stall = Map<Int, NewBill>(), marks = List<Mark>()
   for of_stall in unbilled.chunks_by(each => each.stall_id) {
     stall_id = of_stall[0].stall_id
     var items = of_stall.map(each => each.item)
-    bills.push(NewBill { stall_id, week, total: billing.bill(edit items) })
+    by_stall[stall_id] = NewBill { stall_id, week, total: billing.bill(edit items) }
     for item in items {
       billed = item.delivery.billed else panic("only counted deliveries were read")
       marks.push(Mark { date: item.date, stall_id, billed })
     }
   }
 
+  // Every credit that's waiting goes on these bills, whichever week they're for.
+  credits = access.credits(bookkeeper).where("bill_id is null")
+  for each in tx.all<UnbilledCredit>("""
+    select stall_id, sum(cups * price) as amount from {credits} group by stall_id
+    """) {
+    empty = NewBill { stall_id: each.stall_id, week, total: Total { cups: 0, amount: 0 } }
+    edit bill = by_stall.get_or_insert(each.stall_id, empty)
+    bill.credit = each.amount
+    bill.total.amount -= each.amount
+  }
+
+  bills = by_stall.values().sorted_by(bill => bill.stall_id)
   _ = tx.insert_all(access.bills(bookkeeper), bills)
   mark_billed(edit tx, bookkeeper, week, marks)
+  tx.execute("""
+    update {credits}
+    set bill_id = (select bill.id from {access.bills(bookkeeper)}
+      where bill.week = {week} and bill.stall_id = credit.stall_id)
+    """)
 
   Created(BilledWeek {
     week,
@@ -96,7 +116,15 @@ fn mark_billed(edit tx: Tx, bookkeeper: Bookkeeper, week: Date, marks: [Mark]) {
 
 // ## Reading them
 
-data Bill is Json, Row { id: Int, week: Date, stall_id: Int, stall: Text, cups: Int, amount: Money }
+data Bill is Json, Row {
+  id: Int,
+  week: Date,
+  stall_id: Int,
+  stall: Text,
+  cups: Int,
+  credit: Money,
+  amount: Money,
+}
 
 fn visible_bills(user: Reader) -> sql.Rows<Bill> {
   """
@@ -115,7 +143,7 @@ fn list_bills(user: Reader, edit tx: Tx, filter: Filter, paging: Paging) -> Page
 }
 
 data BillLine is Json, Row { date: Date, cups: Int, price: Price, amount: Money }
-data FullBill is Json { bill: Bill, lines: List<BillLine> }
+data FullBill is Json { bill: Bill, lines: List<BillLine>, credits: List<BillLine> }
 
 fn show_bill(user: Reader, edit tx: Tx, id: Int) -> FullBill {
   bill = error.found(tx.find<Bill>(visible_bills(user), id))
@@ -123,5 +151,9 @@ fn show_bill(user: Reader, edit tx: Tx, id: Int) -> FullBill {
     select date, billed as cups, price, billed * price as amount
     from {access.deliveries(user)} where bill_id = {id} order by date
     """)
-  FullBill { bill, lines }
+  credits = tx.all<BillLine>("""
+    select date, sum(cups)::bigint as cups, price, sum(cups) * price as amount
+    from {access.given_credits(user)} where bill_id = {id} group by date, price order by date
+    """)
+  FullBill { bill, lines, credits }
 }

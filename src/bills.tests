@@ -37,7 +37,7 @@ test "a week's bill has the sound cups, at the price of the day that they were s
     expect bea.post("/bills", `{"week":"2027-03-01"}`).body
       == `{"week":"2027-03-01","bills":1,"cups":200,"amount":355.00,"awaiting_count":0}`
     expect bea.get("/bills?week=2027-03-01&stall_id=1").json_at("items")
-      == `[{"id":1,"week":"2027-03-01","stall_id":1,"stall":"ann","cups":200,"amount":355.00}]`
+      == `[{"id":1,"week":"2027-03-01","stall_id":1,"stall":"ann","cups":200,"credit":0.00,"amount":355.00}]`
     shown = ann.keeper.get("/bills/1")
     expect shown.json_at("lines.0")
       == `{"date":"2027-03-01","cups":90,"price":1.50,"amount":135.00}`

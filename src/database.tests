@@ -214,7 +214,27 @@ test "the database refuses a credit for cups that weren't billed and lost, or at
     expect objection("update delivery set credited = 0").contains("owed_adds_up")
     expect objection("update credit set cups = 3").contains("credit_is_only_billed_once")
     expect objection("delete from credit").contains("credit_is_kept")
+
+    // The credit is for 6.00, and can only go on one new bill, which has to show it.
+    expect objection("update credit set bill_id = 1").contains("bill_adds_up")
+    expect objection(bill_for_credit(credit: 6, amount: 0)).contains("bill_adds_up")
+    expect objection(bill_for_credit(credit: 7, amount: -7)).contains("bill_adds_up")
+    expect objection(bill_for_credit(credit: 6, amount: -6)) == ""
+    expect objection("update credit set bill_id = null").contains("credit_is_only_billed_once")
+    expect objection("""
+      with weeks as (insert into billed_week values ('2027-03-15'))
+      insert into bill values (9, 1, '2027-03-15', 0, 0)
+      """)
+      .contains("bill_adds_up")
   })
+}
+
+fn bill_for_credit(credit: Int, amount: Int) -> sql.Statement {
+  """
+    with weeks as (insert into billed_week values ('2027-03-08')),
+      added as (insert into bill values (8, 1, '2027-03-08', 0, {amount}::bigint, {credit}::bigint))
+    update credit set bill_id = 8
+    """
 }
 
 test "a route that breaks a constraint gets a server error, and saves nothing" {
@@ -269,6 +289,18 @@ test "the rules take up the rows that the first release saved" {
     expect test_db.rows("select correction from stocktake") == [["-30"]]
     expect send_today().int_at("left_in_stock") == 55
     expect test_db.rows("select sum(owed_free + owed_chargeable) from stall") == [["0"]]
+  })
+}
+
+test "cups that the first release billed and owed can be settled, and its bill stays as it was" {
+  test_db.run(main.main, Migrations.steps[..first_steps], inserts: [first_rows], () => {
+    office = scenes.office()
+    expect office.post("/stalls/1/declines", `{"cups":30}`).status() == 204
+    expect office.post("/stalls/1/credits", `{"cups":5}`).body == `{"cups":5,"amount":5.00}`
+    expect office.post("/bills", `{"week":"2027-02-22"}`).json_at("amount") == "-5.00"
+    old_bill = office.get("/bills/1")
+    expect old_bill.json_at("bill.credit") == "0.00" and old_bill.json_at("bill.amount") == "70.00"
+    expect old_bill.json_at("credits") == "[]"
   })
 }
 

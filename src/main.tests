@@ -144,11 +144,16 @@ test "the random trade has the hard cases" {
         if basic < each.share < each.ordered { met.increment("an excess cut") }
       }
 
+      if model.today == days {
+        billed = model.credits.filter(cup => cup.billed_in is not none)
+        if not billed.is_empty() { met.increment("a credit on a bill") }
+      }
+
       if sent.any(each => each.arrived() < each.free) { met.increment("broken free cups") }
     }
   }
 
-  expect met.size == 25 and met.all((_, times) => times >= 3)
+  expect met.size == 26 and met.all((_, times) => times >= 3)
 }
 
 test "dates at the ends of the calendar are answered or refused, and never a server error" {

@@ -84,7 +84,7 @@ pub fn Delivery.arrived(self) -> Int { @sound else @sent() }
 fn Delivery.paid_for(self) -> Int { @billed else max(@arrived() - @free, 0) }
 
 // One cup that was credited, against the delivery of `day`.
-data CreditedCup { stall: Int, day: Int, cents: Int }
+pub data CreditedCup { stall: Int, day: Int, cents: Int, billed_in: Int? = none }
 
 data Bill { id: Int, monday: Int, stall: Int }
 
@@ -293,8 +293,12 @@ fn Model.bill(edit self, monday: Int) -> Int {
       }
     }
 
+    for edit cup in @credits {
+      if cup.stall == stall and cup.billed_in is none { cup.billed_in = monday }
+    }
+
     bill = Bill { id: @bills.size + 1, monday, stall }
-    if not @lines(bill).is_empty() { @bills.push(bill) }
+    if not @lines(bill).is_empty() or not @credits_on(bill).is_empty() { @bills.push(bill) }
   }
 
   201
@@ -302,6 +306,10 @@ fn Model.bill(edit self, monday: Int) -> Int {
 
 fn Model.lines(self, bill: Bill) -> List<Delivery> {
   @deliveries.filter(each => each.stall == bill.stall and each.billed_in == bill.monday)
+}
+
+fn Model.credits_on(self, bill: Bill) -> List<CreditedCup> {
+  @credits.filter(cup => cup.stall == bill.stall and cup.billed_in == bill.monday)
 }
 
 // A transaction that loses a race and runs again skips the ids that it had taken.
@@ -325,7 +333,12 @@ pub fn Model.pages(self, viewer: Int?) -> List<(Text, Text)> {
     ("/bills", page(bills.map(bill => @bill_json(bill)))),
   ]
 
-  if bills.last() is some(bill) { pages.push(("/bills/{bill.id}", @full_bill_json(bill))) }
+  for shown in [bills.last(), bills.last_where(bill => not @credits_on(bill).is_empty())] {
+    if shown is some(bill) {
+      pages.push_unique(("/bills/{bill.id}", @full_bill_json(bill)))
+    }
+  }
+
   for day in [@today, @today + 2] {
     pages.push(("/order-lines/{date_of(day)}", @order_lines_json(day, seen)))
   }
@@ -393,27 +406,35 @@ fn Delivery.json(self) -> Text {
 
 fn Model.bill_json(self, bill: Bill) -> Text {
   lines = @lines(bill)
+  credit = @credits_on(bill).sum(cup => cup.cents)
   json.object()
     .put("id", bill.id)
     .put("week", date_of(bill.monday))
     .put("stall_id", bill.stall + 1)
     .put("stall", names[bill.stall])
     .put("cups", lines.sum(each => each.paid_for()))
-    .put("amount", Money.units(lines.sum(each => each.paid_for() * each.cents)))
+    .put("credit", Money.units(credit))
+    .put("amount", Money.units(lines.sum(each => each.paid_for() * each.cents) - credit))
+    .finish()
+}
+
+fn Delivery.line_json(self, cups: Int) -> Text {
+  json.object()
+    .put("date", date_of(@day))
+    .put("cups", cups)
+    .put("price", Money.units(@cents))
+    .put("amount", Money.units(cups * @cents))
     .finish()
 }
 
 fn Model.full_bill_json(self, bill: Bill) -> Text {
-  lines = @lines(bill).map(each => {
-    json.object()
-      .put("date", date_of(each.day))
-      .put("cups", each.paid_for())
-      .put("price", Money.units(each.cents))
-      .put("amount", Money.units(each.paid_for() * each.cents))
-      .finish()
+  lines = @lines(bill).map(each => each.line_json(each.paid_for()))
+  credits = @deliveries.filter_map(each => {
+    cups = @credits_on(bill).count(cup => cup.stall == each.stall and cup.day == each.day)
+    if cups > 0 { some(each.line_json(cups)) } else { none }
   })
 
-  "\{\"bill\":{@bill_json(bill)},\"lines\":[{lines.join(",")}]}"
+  "\{\"bill\":{@bill_json(bill)},\"lines\":[{lines.join(",")}],\"credits\":[{credits.join(",")}]}"
 }
 
 data OrderLine is Json { stall_id: Int, stall: Text, cups: Int }

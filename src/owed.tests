@@ -236,3 +236,91 @@ test "a credit that's sent again with its key is only given once" {
     expect free_and_credited(ann) == (9, 7)
   })
 }
+
+// ## Credits on bills
+
+test "a credit goes on the next bill, even with no delivery, and on no other" {
+  with_server(() => {
+    ann = ann_after_leaving()
+    first_bill = ann.keeper.get("/bills/1")
+    _ = scenes.credit(ann, 9)
+    _ = count_cups(1, ann, sound: 97, broken: 3)
+    pass_days(7)
+    expect bill(8).body
+      == `{"week":"2027-03-08","bills":1,"cups":0,"amount":-8.40,"awaiting_count":0}`
+
+    shown = ann.keeper.get("/bills/2")
+    expect shown.json_at("bill")
+      == `{"id":2,"week":"2027-03-08","stall_id":1,"stall":"ann","cups":0,"credit":8.40,"amount":-8.40}`
+    expect shown.json_at("lines") == "[]" and shown.int_at("credits.size") == 2
+    expect shown.json_at("credits.0") == `{"date":"2027-03-01","cups":3,"price":0.80,"amount":2.40}`
+    expect shown.json_at("credits.1") == `{"date":"2027-03-02","cups":6,"price":1.00,"amount":6.00}`
+    expect ann.keeper.get("/bills/1").body == first_bill.body
+    expect first_bill.json_at("bill.amount") == "180.00"
+    expect first_bill.json_at("bill.credit") == "0.00"
+
+    pass_days(7)
+    expect bill(15).int_at("bills") == 0
+  })
+}
+
+test "free cups outlast a limit of 0, and what doesn't fit is credited off the week's bill" {
+  with_server(() => {
+    ann = add_daily_stall("ann", 100, storage: 104)
+    set_price("1.00")
+    _ = ann.keeper.put("/stalls/1/carry-over", `{"cups":0}`)
+    _ = fire(1000)
+    _ = send_today()
+    _ = count_cups(1, ann, sound: 100, broken: 0)
+    pass_days(7)
+    _ = bill(1)
+    _ = count_cups(1, ann, sound: 90, broken: 10)
+    expect send_today().int_at("sent") == 104
+    expect ann.keeper.get("/owed").json_at("items.0")
+      == `{"stall_id":1,"stall":"ann","free":6,"chargeable":0,"on_the_way":4,"given_up":0,"credited":0}`
+    expect scenes.credit(ann, 7).text_at("code") == "more_than_owed"
+    expect scenes.credit(ann, 6).status() == 201
+    _ = count_cups(8, ann, sound: 104, broken: 0)
+
+    pass_days(1)
+    expect send_today().int_at("sent") == 100
+    _ = count_cups(9, ann, sound: 100, broken: 0)
+    pass_days(6)
+    expect bill(8).json_at("amount") == "194.00"
+    expect ann.keeper.get("/bills/2").json_at("bill")
+      == `{"id":2,"week":"2027-03-08","stall_id":1,"stall":"ann","cups":200,"credit":6.00,"amount":194.00}`
+  })
+}
+
+test "an earlier week's bill takes the credits, with one line for each delivery" {
+  with_server(() => {
+    ann = ann_after_leaving()
+    for cups in [2, 3, 2] { _ = scenes.credit(ann, cups) }
+    expect office().post("/bills", `{"week":"2027-02-15"}`).json_at("amount") == "-6.80"
+    expect ann.keeper.get("/bills/2").json_at("credits.1")
+      == `{"date":"2027-03-02","cups":6,"price":1.00,"amount":6.00}`
+
+    // A later credit against the same delivery goes on a later bill.
+    _ = scenes.credit(ann, 2)
+    pass_days(7)
+    _ = bill(8)
+    expect ann.keeper.get("/bills/3").json_at("credits")
+      == `[{"date":"2027-03-01","cups":2,"price":0.80,"amount":1.60}]`
+  })
+}
+
+test "a credit of cups that cost nothing still gets its bill" {
+  with_server(() => {
+    ann = add_daily_stall("ann", 100)
+    set_price("0")
+    _ = fire(100)
+    _ = send_today()
+    _ = count_cups(1, ann, sound: 100, broken: 0)
+    pass_days(14)
+    _ = bill(1)
+    _ = count_cups(1, ann, sound: 90, broken: 10)
+    expect scenes.credit(ann, 10).body == `{"cups":10,"amount":0.00}`
+    expect bill(8).int_at("bills") == 1
+      and ann.keeper.get("/bills/2").int_at("credits.0.cups") == 10
+  })
+}
