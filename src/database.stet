@@ -391,20 +391,20 @@ pub Migrations is db.Schema {
     ),
     db_rules.on_delete("credit_is_kept", "credit", "false"),
 
-    // A bill may now have credits and no lines, but it still can't have neither.
     db.step("add_bill_credit", "alter table bill add credit numeric(19, 2) not null default 0")
       .block_rollback(),
+
+    // A bill may now have credits and no lines, but it still can't have neither. Each subquery on
+    // the deliveries adds a trigger to every write of one, so there's just one of those.
     db_rules.always(
       "bill_adds_up_with_credit",
       "bill",
       """
-        cups = (select coalesce(sum(billed), 0) from delivery where bill_id = bill.id)
-        and amount + bill.credit
-          = (select coalesce(sum(billed * price), 0) from delivery where bill_id = bill.id)
+        (select coalesce(sum(billed), 0) = bill.cups
+            and coalesce(sum(billed * price), 0) = bill.amount + bill.credit
+            and (count(*) > 0 or exists (select 1 from credit where bill_id = bill.id))
+          from delivery where bill_id = bill.id)
         and bill.credit = (select coalesce(sum(cups * price), 0) from credit where bill_id = bill.id)
-        and (cups > 0
-          or exists (select 1 from delivery where bill_id = bill.id)
-          or exists (select 1 from credit where bill_id = bill.id))
         """,
     ),
     db_rules.drop("bill_adds_up"),

@@ -1,4 +1,5 @@
 import keys
+import tasks
 import server/scenarios
 import ./scenes {
   TestStall, add_account, add_daily_stall, bill, count_cups, fire, given_up_by, office, owed_to,
@@ -322,5 +323,43 @@ test "a credit of cups that cost nothing still gets its bill" {
     expect scenes.credit(ann, 10).body == `{"cups":10,"amount":0.00}`
     expect bill(8).int_at("bills") == 1
       and ann.keeper.get("/bills/2").int_at("credits.0.cups") == 10
+  })
+}
+
+test "a carrier's list of deliveries shows no credit" {
+  with_server(() => {
+    (ann, cal) = (ann_after_leaving(), add_account("cal", "carrier"))
+    listed = cal.get("/deliveries").body
+    _ = scenes.credit(ann, 9)
+    pass_days(7)
+    _ = bill(8)
+    expect cal.get("/deliveries").body == listed
+  })
+}
+
+test "two credits, a raised count and a billing race, and no cup is credited or billed twice" (
+  delays: [scenes.Delay; 4],
+) {
+  with_server(() => {
+    ann = ann_after_leaving()
+    pass_days(7)
+    statuses = simulate(only: [], () => tasks.map_index(4, i => {
+      scenes.start_after(delays[i])
+      match i {
+        0 | 1 => scenes.credit(ann, 9).status()
+        2 => count_cups(2, ann, sound: 100, broken: 0).status()
+        else => bill(8).status()
+      }
+    }))
+
+    expect statuses[..2].sorted() == [201, 409] and statuses[3] == 201
+    pass_days(7)
+    _ = bill(15)
+    bills = ann.keeper.get("/bills")
+    expect bills.int_at("items.size") == 2
+
+    // If the count came first, all 9 are credited against the first delivery.
+    outcome = (statuses[2], bills.json_at("items.1.credit"), free_and_credited(ann))
+    expect outcome == (204, "7.20", (1, 9)) or outcome == (409, "8.40", (7, 9))
   })
 }

@@ -1,7 +1,7 @@
 // Each test plays a scene twice, with one thing about Ann's stall different. The outsiders then try
 // every route, and have to get the same replies, byte for byte.
 import keys
-import server/scenarios { Reply }
+import server/scenarios { Reply, TestClient }
 import server/two_worlds
 import ./scenes { TestStall, add_account, add_daily_stall, count_cups, office, with_server }
 
@@ -15,6 +15,13 @@ fn place_orders(stall: TestStall) -> Reply {
   expect keeper.put("{path}/extras/2027-03-02", `{"cups":5}`).status() == 204
   expect keeper.put("{path}/pauses/2027-03-03", `{}`).status() == 204
   keeper.put("{path}/pattern", `{"monday":31,"tuesday":41}`)
+}
+
+// A refusal could give away whether the first stall is owed that many cups.
+fn try_declines(outsider: TestClient) {
+  for id in [1, 2] {
+    for body in [`{"cups":1}`, `{"cups":10}`] { _ = outsider.post("/stalls/{id}/declines", body) }
+  }
 }
 
 test "no other stall or carrier can tell what a stall means to order" {
@@ -36,12 +43,14 @@ test "no other stall or carrier can tell what a stall means to order" {
       }
     }
 
+    for outsider in outsiders { try_declines(outsider) }
     worlds.also_get(["/stalls/1/pattern", "/order-lines/2027-03-01", "/order-lines/2027-03-02"])
   })
 }
 
-// Both stalls get a delivery and a bill, and then Ann finds some cups broken. There are plenty of
-// cups, since a short share does depend on what the others ordered.
+// Both stalls get a delivery and a bill, and then Ann finds some cups broken. She settles some
+// of each kind. There are plenty of cups, since a short share does depend on what the others
+// ordered.
 fn trade_for_a_week(ann: TestStall, bo: TestStall, anns_cups: Int) -> Reply {
   _ = ann.keeper.put("/stalls/{ann.id}/pattern", scenes.every_day(anns_cups))
   _ = scenes.fire(1000)
@@ -51,6 +60,8 @@ fn trade_for_a_week(ann: TestStall, bo: TestStall, anns_cups: Int) -> Reply {
   scenes.pass_days(7)
   expect scenes.bill(1).int_at("bills") == 2
   _ = count_cups(1, ann, sound: anns_cups / 2, broken: 0)
+  expect scenes.decline(ann, anns_cups / 50).status() == 204
+  expect scenes.credit(ann, anns_cups / 10).status() == 201
   scenes.send_today()
 }
 
@@ -76,6 +87,7 @@ test "no other stall can tell what a stall was sent, is owed or was billed" {
         trade_for_a_week(ann, bo, anns_cups: 200)
       },
     )
+    try_declines(bo.keeper)
     worlds.also_get(lists)
   })
 }
@@ -84,12 +96,10 @@ test "no carrier can tell what a stall pays" {
   set_time_limit(5m)
   two_worlds.run(with_server, worlds => {
     (ann, bo) = (scenes.add_stall("ann"), add_daily_stall("bo", 100))
-    _ = worlds.secretly(
-      owner: ann.keeper,
-      outsiders: [add_account("cal", "carrier")],
-      () => lower_price(ann),
-    )
+    cal = add_account("cal", "carrier")
+    _ = worlds.secretly(owner: ann.keeper, outsiders: [cal], () => lower_price(ann))
     _ = trade_for_a_week(ann, bo, anns_cups: 50)
+    try_declines(cal)
     worlds.also_get(lists)
   })
 }

@@ -22,6 +22,7 @@ tomorrow = today + datetime.timedelta(days=1)
 SMALL_WRITES = [
     ("PUT", "/deliveries/{last_week}/{stall}/count", {"sound": 100, "broken": 0}, 204),
     ("PUT", "/stalls/{stall}/storage", {"storage": 300}, 204),
+    ("PUT", "/stalls/{stall}/carry-over", {"cups": 10}, 204),
     ("PUT", "/stalls/{stall}/price", {"price": 1}, 204),
     ("PUT", "/stalls/{stall}/pattern", {today.strftime("%A").lower(): 100}, 204),
     ("PUT", "/stalls/{stall}/changes/{tomorrow}", {"cups": 5}, 204),

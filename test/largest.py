@@ -1,5 +1,6 @@
 #!/usr/bin/env python3
 """Runs the built server with as many stalls as it allows, each with the largest order and price."""
+import datetime
 import os
 import time
 
@@ -64,7 +65,41 @@ def check():
 
     call("PUT", f"/deliveries/{last_week}/1/count", {"sound": 0, "broken": 2 * CUPS}, 204)
     assert call("GET", "/owed")["items"][0]["free"] == 2 * CUPS
+    call("PUT", f"/deliveries/{last_week}/1/count", {"sound": 2 * CUPS, "broken": 0}, 204)
+
+
+def check_credits():
+    """Half of every delivery is credited, and then the rest of the first stall's."""
+    served.credit_every_delivery(CUPS)
+    for day in range(7):
+        date = last_week + datetime.timedelta(days=day)
+        call("PUT", f"/deliveries/{date}/1/count", {"sound": 0, "broken": 0}, 204)
+    call("POST", "/stalls/1/credits", {"cups": 10**12}, 409)
+    assert call("POST", "/stalls/1/credits", {"cups": 7 * CUPS}, 201)["amount"] == 7 * CUPS * PRICE
+
+    week = last_week - datetime.timedelta(weeks=1)
+    billed = call("POST", "/bills", {"week": week}, 201)
+    assert (billed["bills"], billed["amount"]) == (STALLS, -7 * (STALLS + 1) * CUPS * PRICE)
+    first = call("GET", f"/bills?week={week}")["items"][0]
+    assert [each["cups"] for each in call("GET", f"/bills/{first['id']}")["credits"]] == [2 * CUPS] * 7
+
+
+def check_giving_up():
+    """Every stall is owed a day's cups, and gives up half of them in today's round."""
+    served.run_sql(f"""
+        insert into round values (date '{last_week}' - 1, 0);
+        insert into delivery (date, stall_id, price, storage, ordered, share, free_makeup, chargeable_makeup)
+        select date '{last_week}' - 1, id, price, storage, {2 * CUPS}, 0, 0, 0 from stall;
+        update stall set owed_chargeable = {2 * CUPS}, carry_over = {CUPS};
+        """)
+    call("POST", "/rounds", {"date": today, "at_most": 0}, 201)
+    call("POST", "/stalls/1/declines", {"cups": 3 * CUPS}, 204)
+    call("DELETE", f"/rounds/{today}", status=204)
+    owed = [(line["chargeable"], line["given_up"]) for line in call("GET", "/owed")["items"][:2]]
+    assert owed == [(0, 2 * CUPS), (CUPS, CUPS)]
 
 
 with served.copies(1):
     check()
+    check_credits()
+    check_giving_up()

@@ -70,3 +70,13 @@ def send(url, method, path, body=None, headers=None):
 
 def run_sql(statements):
     subprocess.run(["psql", "-q", os.environ["DATABASE_URL"], "-c", statements], check=True)
+
+
+def credit_every_delivery(cups):
+    """Has each billed delivery lose this many cups and credits them, faster than the routes could."""
+    run_sql(f"""
+        update delivery set sound = sound - {cups} where billed is not null;
+        insert into credit (date, stall_id, cups, price)
+        select date, stall_id, {cups}, price from delivery where billed is not null;
+        update stall set cups_credited = (select sum(credited) from delivery where stall_id = stall.id);
+        """)

@@ -115,17 +115,37 @@ def race_a_recall_with_counts():
             return
 
 
+def race_settlements():
+    """Cups owed are only settled once, and a credit that meets a billing is on just one bill."""
+    for n, (stall, (free, chargeable)) in enumerate(zip(STALLS, owed())):
+        races = [(f"/stalls/{stall}/credits", free, 201), (f"/stalls/{stall}/declines", chargeable, 204)]
+        bill = ("POST", "/bills", {"week": WEEKS[-1] - datetime.timedelta(weeks=n + 2)})
+        for path, cups, status in races:
+            if cups > 0:
+                settle = ("POST", path, {"cups": cups})
+                assert sorted(race(settle, settle, bill)[:2]) == [status, 409]
+
+    assert race(("POST", "/bills", {"week": WEEKS[-1] - datetime.timedelta(weeks=1)})) == [201]
+    assert set(owed()) == {(0, 0)}
+    bills = get("/bills")["items"]
+    for line in get("/owed")["items"]:
+        own = [each for each in bills if each["stall_id"] == line["stall_id"]]
+        assert sum(each["credit"] for each in own) == 2 * line["credited"]
+    check_books()
+
+
 def check_books():
     """Adds up what the server lists, without relying on the database's own rules."""
     deliveries = get("/deliveries")["items"]
     fired = sum(firing["cups"] for firing in get("/firings")["items"])
     assert fired == get("/stock")["cups"] + sum(each["sent"] for each in deliveries)
     bills = get("/bills")["items"]
-    for stall, (free, chargeable) in zip(STALLS, owed()):
+    for stall, line in zip(STALLS, get("/owed")["items"]):
         own = [each for each in deliveries if each["stall_id"] == stall]
         arrived = sum(each.get("sound", each["sent"]) for each in own)
-        assert sum(each["ordered"] for each in own) == arrived + free + chargeable
-        billed = sum(each["amount"] for each in bills if each["stall_id"] == stall)
+        missing = line["free"] + line["chargeable"] + line["given_up"] + line["credited"]
+        assert sum(each["ordered"] for each in own) == arrived + missing
+        billed = sum(each["amount"] + each["credit"] for each in bills if each["stall_id"] == stall)
         assert billed == 2 * sum(each.get("billed", 0) for each in own)
         assert all(each["sent"] <= 150 for each in own)
 
@@ -135,3 +155,4 @@ with served.copies(2) as urls:
     race_bills_with_breakage()
     race_rounds_with_changes()
     race_a_recall_with_counts()
+    race_settlements()
