@@ -11,8 +11,8 @@ Postgres 14 or later has to be installed. This serves http://127.0.0.1:8080, on 
 
 `stet release` builds it for the database that `DATABASE_URL` names. `TIME_ZONE` decides which date is
 today, and is UTC if it isn't set. `HOST` and `PORT` say where to listen. Any number of copies can share
-the database. But stop a build from before the migration `stocktake_outlasts_recall` before you start a
-later one, since the database will then refuse some of its writes.
+the database. But stop a build from before the migration `add_bill_credit` before you start a later
+one, since it would ignore carry-over limits and leave credits off its bills.
 
 Here is a wet day, from another shell with the same two settings. The stall orders 100 cups, only 80
 are fired, and 5 of those break, so 25 are owed.
@@ -127,13 +127,23 @@ These hold of the functions that decide them, for every call that returns:
   rest of those are still owed free.
 - A carrier's count of a billed delivery that's over 14 days old is refused as closed, and changes
   nothing. Any other count is only refused if it has more cups than were sent, has sound cups that its
-  bill missed, or finds cups that are no longer owed.
-- A recall is only refused after a count, or if the shortage that it would undo is no longer owed.
+  bill missed, or finds cups that were credited against it, or that are neither owed nor given up.
+- A recall is only refused after a count, or if the shortage that it would undo is more than the
+  chargeable cups owed and given up. A recall or a count only takes back given-up cups once no
+  chargeable ones are left.
+- A decline gives up just the chargeable cups that it names, and a carry-over limit just those above
+  it. Neither touches the free cups. A credit moves just the free cups that it names. A decline or a
+  credit is refused if, and only if, it's for more than is owed of its kind, and then moves nothing.
+- A credit is only set against cups that were billed and lost and haven't been credited, each at its
+  delivery's price. It fills the deliveries in the order that it's given them.
 - A bill charges for exactly the sound cups that aren't free replacements and haven't been billed, each
   at its delivery's price. It marks each delivery with those cups, leaves none for a second bill, and
   changes nothing else about it.
 - If a stall's cups owed agree with all of its deliveries, then each cup that it ordered has arrived
-  sound, is on its way or is owed, and it has never been billed for more than it ordered.
+  sound, is on its way, is owed, or was given up or credited, and is only one of those. Its cups billed
+  and given up together are no more than it ordered. Its credited cups and sound free replacements
+  together are no more than the billed cups that it lost. And its deliveries have room to credit all of
+  its free cups.
 
 The proofs stop at those functions. They say nothing of the SQL that loads and saves their rows. The
 compiler checks that only their own routes reach the firings or write the stocktakes, and that no
@@ -142,19 +152,25 @@ statement names the table of sums that the cups owed are checked against.
 ### Checked by the database
 These aren't proved. Postgres checks them by the end of each transaction, and a route that broke one
 would get 500 and save nothing:
-- Each stall's free and chargeable cups owed agree with all of its deliveries, and aren't negative.
-  Triggers keep the sums, by their own copy of the ledger's equations.
+- Each stall's free and credited cups agree with all of its deliveries and credits. So does the sum of
+  its chargeable and given-up cups. None is negative. Triggers keep the sums, by their own copy of the
+  ledger's equations.
 - The stock is the cups fired, plus the stocktakes' corrections, less the cups in all deliveries, and
   isn't negative. A trigger takes a recalled round's cups off the correction of the next stocktake, if
   there is one, so they can't be put back in the stock as well.
 - Makeup fits the storage that's saved with the delivery, and a count fits what was sent.
-- Only sound cups are billed, only once, and only to their own stall. A bill adds up and never changes.
+- Only sound cups are billed, only once, and only to their own stall. A bill adds up to its lines less its
+  credits, and never changes.
+- A delivery's credits are at its price, and for no more cups than it was billed for and lost. A credit is
+  never changed or removed, and goes on at most one bill, which is its own stall's.
 
 ### Only tested
 - Finding a date's pause, change and extra, and that a change leaves the pattern alone.
 - That a round is given the right stock, orders, patterns, storage and prices, and who gets an odd cup.
 - Whether a stocktake came after a round, and so whether its recall puts the cups back in the stock.
 - That a count is given the right caller's role and the right age of its delivery.
+- That a round applies each ordering stall's carry-over limit before it's shared.
+- That a credit is given the stall's deliveries latest first, and goes on the very next bill.
 - Choosing a week's deliveries, and what each reply shows.
 - Who may do what, and that stalls are kept apart.
 - Requests that race or are repeated.
@@ -166,7 +182,7 @@ would get 500 and save nothing:
 | src/database.tests | Sends the database writes that break its rules, and migrates the first release's rows |
 | src/access.tests | Calls every route as each role and as another stall, and searches for a server error |
 | src/privacy.tests | Changes a stall's orders, counts or price, and expects the same replies to another stall, if there are enough cups for both. Carriers can't tell its price or what it means to order |
-| test/two_copies.py | Races rounds, recalls, changes, firings, counts and bills on two real copies of the server |
+| test/two_copies.py | Races rounds, recalls, changes, firings, counts, settlements and bills on two real copies of the server |
 | test/largest.py | Runs the built server with 10,000 stalls |
 | test/busy.py | Sends a round, recalls it and makes the bills for 10,000 stalls, while others keep writing |
 

@@ -301,6 +301,15 @@ pub proof fn nothing_is_lost_or_overcharged(owed: Owed, deliveries: [Delivery]) 
   claim owed.free <= deliveries.sum(each => each.room_for_credit())
 
   prove ordered == deliveries.sum(each => each.charged()) + uncharged(owed)
+
+  // Each free cup that's sent, counted or not, is no longer owed, which leaves the rest of the
+  // loss.
+  prove every each in deliveries {
+    adds_free(each) + each.credited + sound_replacements(each) <= billed_and_lost(each)
+  }
+
+  prove deliveries.sum(each => adds_free(each) + each.credited + sound_replacements(each))
+    <= deliveries.sum(each => billed_and_lost(each))
 }
 
 // If this cancels more chargeable cups than are owed, the rest come off those that were given up.
