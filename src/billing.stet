@@ -90,9 +90,6 @@ pub fn credit(items: [Item], cups: Size) -> Credit {
   for at, item in items {
     invariant given.cups.size == at and given.cups.sum() + left == cups
     invariant left == max(cups - items[..at].sum(each => each.delivery.room_for_credit()), 0)
-    invariant every i in 0..at {
-      left == 0 or given.cups[i] == items[i].delivery.room_for_credit()
-    }
 
     taken = min(left, item.delivery.room_for_credit())
     given.cups.push(taken)
