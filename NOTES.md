@@ -1,7 +1,11 @@
 # Notes
 
 ## Open questions
-None.
+- **Should a price correction put right a delivery that's already on a bill?** The ticket says that it
+  reaches every delivery from its date on, and doesn't mention bills. But a bill never changes, and rule
+  10 credits cups at their billed price. So for now a billed delivery keeps its price, the others are
+  corrected, and the reply says how many were left. The service has no way to refund or charge the
+  difference. That would take a new kind of line on a later bill.
 
 ## Rules that must always hold
 1. A change for one date overrides my weekly pattern on that date, and leaves the pattern as it was.
@@ -19,6 +23,10 @@ None.
 10. I'm credited only for cups that I was billed for and lost, at their billed price, and on one bill only.
     My credited cups and sound free replacements together never outnumber the billed cups that I lost.
 11. Nothing that I've paid for is ever given up.
+12. A price correction changes only prices. My orders, counts and cups owed stay as they were, and so
+    does the stock.
+13. A price correction touches no delivery dated before its `from`, and nothing of another stall's.
+14. My bill never changes once it's made, and nor does the price of any delivery on it.
 
 ## Other rules
 - There's one kind of cup, with a price for each stall.
@@ -28,8 +36,12 @@ None.
   counts again if the pause is removed.
 - Pauses may overlap. One that has begun can be given another last day, or be removed.
 - A change, an extra or a pause can begin today or up to five years ahead. Lists leave out past ones.
-- A new pattern, price or storage counts from the next round that's sent. If a stall lowers its storage
-  after the carts have left, the carrier can bring cups back, and those stay owed.
+- A new pattern, price or storage counts from the next round that's sent. Only a price correction reaches
+  back. If a stall lowers its storage after the carts have left, the carrier can bring cups back, and
+  those stay owed.
+- A price correction goes by whether a delivery is on a bill, even for no cups, and not by whether its
+  week was billed. It counts a delivery that was sent no cups as any other. It replaces any price that
+  was set or corrected after its `from`, and the old prices aren't kept.
 - Every cup that was ordered for a round and didn't arrive sound is owed, even if rain was the cause.
 - Nothing is owed for a day with no round, which is taken as a day off. On a day with no cups at all,
   the office has to send the round anyway for its orders to be owed.
@@ -37,7 +49,7 @@ None.
 - Makeup cups only go with an order, so no trip is made for them alone.
 - Cups that don't divide evenly go to the largest remainders, and in a tie to the older stall.
 - A delivery's sound cups count as its free replacements first, so what broke comes off the bill.
-- A chargeable makeup cup is billed at the price of the day that it's sent.
+- A chargeable makeup cup is billed at the price of the delivery that carried it, corrected or not.
 - A cup is "already billed" if it was counted as sound, billed, and found broken later. One that's found
   broken before its bill isn't billed, so its replacement is billed in its place, when it arrives sound.
 - Whoever may count a delivery can always lower its count, and only the last count is kept. Raising it
