@@ -160,7 +160,7 @@ would get 500 and save nothing:
   there is one, so they can't be put back in the stock as well.
 - Makeup fits the storage that's saved with the delivery, and a count fits what was sent.
 - Only sound cups are billed, only once, and only to their own stall. A bill adds up to its lines less its
-  credits, and never changes.
+  credits, and never changes. Nor does the price of a delivery that's on it.
 - A delivery's credits are at its price, and for no more cups than it was billed for and lost. A credit is
   never changed or removed, and goes on at most one bill, which is its own stall's.
 

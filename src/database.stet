@@ -408,5 +408,13 @@ pub Migrations is db.Schema {
         """,
     ),
     db_rules.drop("bill_adds_up"),
+
+    // A bill's lines and credits go by its deliveries' prices. Its total alone would miss a line
+    // for no cups, or two changes that cancel out.
+    db_rules.on_update(
+      "billed_price_is_final",
+      "delivery",
+      "old.bill_id is null or new.price = old.price",
+    ),
   ]
 }

@@ -179,6 +179,32 @@ fn bill_for_anns_cups(stall_id: Int) -> sql.Statement {
     """
 }
 
+test "the database refuses a new price for a billed delivery, even if its bill still adds up" {
+  with_server(() => {
+    ann = add_daily_stall("ann", 100)
+    _ = fire(1000)
+    for day, sound in [100, 100, 0] {
+      _ = send_today()
+      _ = count_cups(day + 1, ann, sound, broken: 0)
+      pass_days(1)
+    }
+
+    _ = send_today()
+    pass_days(4)
+    _ = bill(1)
+
+    statements: List<sql.Statement> = [
+      "update delivery set price = 2 where date = '2027-03-03'",
+      "update delivery set price = extract(day from date) where date <= '2027-03-02'",
+    ]
+    for statement in statements {
+      expect objection(statement).contains("billed_price_is_final")
+    }
+
+    expect objection("update delivery set price = 2 where date = '2027-03-04'") == ""
+  })
+}
+
 // Credits cups of the first stall's delivery, and moves its totals by `free` and `credited`.
 fn credit_of(cups: Int, cents: Int, free: Int, credited: Int) -> sql.Statement {
   """
