@@ -71,6 +71,15 @@ one for each delivery. If the amount is negative, the cooperative pays it, and n
 Settling more cups than are owed of that kind gets 409 `more_than_owed`. Makeup that's on the way can't
 be settled.
 
+## Correcting a price
+A correction sets the stall's price, and also gives it to the stall's deliveries dated `from` or later,
+counted or not. `from` is today or any earlier date. The reply's `deliveries` is how many had their price
+changed. No cups move.
+
+**A delivery that's on a bill keeps its price,** since a bill never changes, and its cups are still
+credited at that price. If any were left at another price for that reason, the reply has their number as
+`already_billed`. Nothing refunds or charges the difference, so correct a price before its week is billed.
+
 ## Routes
 Send JSON, with a bearer token. `ADMIN_TOKEN` is the office's, and the office may call every route. A
 stall reaches only its own rows. No route replaces or revokes `ADMIN_TOKEN`, so to end it, restart every
@@ -82,7 +91,8 @@ copy with another.
 | `GET /accounts` | | |
 | `POST`, `DELETE /accounts/:id/token` | Gives a new token in place of the last, or revokes it | |
 | `POST /stalls` | `name`, `price` of a cup, `storage` in cups | |
-| `PUT /stalls/:id/price` | `price` | |
+| `PUT /stalls/:id/price` | `price`, from the next round | |
+| `POST /stalls/:id/price-corrections` | `price`, and the date that it's `from` | |
 | `PUT /stalls/:id/storage` | `storage` | stall |
 | `PUT`, `DELETE /stalls/:id/carry-over` | `cups`, 0 to a million, which the stall shows as `carry_over` while it's set | stall |
 | `PUT /stalls/:id/pattern` | `monday` to `sunday`, each 0 if it's left out | stall |

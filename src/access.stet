@@ -158,7 +158,7 @@ pub type Deliveries {}
 Deliveries is tables.Shared {
   name = "delivery"
   fixed = [
-    "date", "stall_id", "price", "storage", "ordered", "share", "free_makeup", "chargeable_makeup",
+    "date", "stall_id", "storage", "ordered", "share", "free_makeup", "chargeable_makeup",
     "credited",
   ]
 }

@@ -16,6 +16,7 @@ const allowed: List<(Text, List<Role>)> = [
   ("GET /stalls", [:stall, :bookkeeper]),
   ("GET /stalls/:id", [:stall, :bookkeeper]),
   ("PUT /stalls/:id/price", []),
+  ("POST /stalls/:id/price-corrections", []),
   ("PUT /stalls/:id/storage", [:stall]),
   ("PUT /stalls/:id/carry-over", [:stall]),
   ("DELETE /stalls/:id/carry-over", [:stall]),
@@ -92,6 +93,7 @@ fn set_up_stall(name: Str) -> Customer {
   _ = scenes.send_today()
   _ = office().put("/deliveries/{week}/{stall.id}/count", `{"sound":90,"broken":10}`)
   _ = stall.keeper.post("/stalls/{stall.id}/declines", `{"cups":1}`)
+  _ = scenes.correct_price(stall, 1.25, from: "{week}")
   scenes.pass_days(7)
   _ = office().post("/bills", json.object().put("week", week).finish())
   _ = office().put("/deliveries/{week}/{stall.id}/count", `{"sound":80,"broken":20}`)

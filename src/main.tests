@@ -170,6 +170,7 @@ test "dates at the ends of the calendar are answered or refused, and never a ser
         ("PUT", "/deliveries/DATE/1/count", `{"sound":1,"broken":0}`),
         ("DELETE", "/stalls/1/pauses/DATE", ""),
         ("DELETE", "/rounds/DATE", ""),
+        ("POST", "/stalls/1/price-corrections", `{"price":1,"from":"DATE"}`),
         ("POST", "/rounds", `{"date":"DATE"}`),
         ("POST", "/bills", `{"week":"DATE"}`),
       ] {

@@ -34,7 +34,8 @@ pub fn is_sent<A>(edit tx: Tx, user: User<A>, date: Date) -> Bool {
 data NewRound is Json { date: Date, at_most: ManyCups? }
 data Round is Json { date: Date, stalls: Int, ordered: Int, sent: Int, left_in_stock: Int }
 
-// A delivery keeps the price and the storage that the stall had when it was sent.
+// A delivery keeps the storage that the stall had when it was sent, and the price unless that's
+// corrected.
 data NewDelivery is Row {
   date: Date,
   stall_id: Int,

@@ -9,6 +9,7 @@ import server/scenarios { Reply, TestClient, as_user, day, move_clock }
 import server/test_db
 import ./database
 import ./main
+import ./units { Money }
 
 const admin_token: Str = "the admin's token for tests"
 
@@ -98,6 +99,11 @@ pub fn decline(stall: TestStall, cups: Int) -> Reply {
 
 pub fn credit(stall: TestStall, cups: Int) -> Reply {
   office().post("/stalls/{stall.id}/credits", json.object().put("cups", cups).finish())
+}
+
+pub fn correct_price(stall: TestStall, price: Money, from: Str) -> Reply {
+  body = json.object().put("price", price).put("from", from).finish()
+  office().post("/stalls/{stall.id}/price-corrections", body)
 }
 
 pub fn march(day_of_month: Int) -> Text { "2027-03-{day_of_month.zero_pad(2)}" }

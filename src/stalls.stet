@@ -2,6 +2,7 @@
 import error
 import json { Json }
 import sql { Row }
+import time { Date }
 import server/db { Page, Tx }
 import server/http { Created }
 import server/owned
@@ -9,6 +10,7 @@ import server/row
 import server/row_ids { Id }
 import server/verbs { Verbs }
 import ./access { Office, Orderer, Reader, Stalls, User }
+import ./calendar
 import ./units { Cups, Price }
 
 pub fn add_routes(edit router: http.Router<Text>) {
@@ -16,6 +18,7 @@ pub fn add_routes(edit router: http.Router<Text>) {
   router.query("GET /stalls", list_stalls)
   router.query("GET /stalls/:id", show_stall)
   router.change("PUT /stalls/:id/price", set_price)
+  router.change("POST /stalls/:id/price-corrections", correct_price)
   router.change("PUT /stalls/:id/storage", set_storage)
   router.change("PUT /stalls/:id/carry-over", set_carry_over)
   router.change("DELETE /stalls/:id/carry-over", remove_carry_over)
@@ -66,6 +69,33 @@ data NewPrice is Json { price: Price }
 
 fn set_price(office: Office, edit tx: Tx, id: Int, new: NewPrice) {
   tx.must_change("update {access.stalls(office)} set price = {new.price} where id = {id}")
+}
+
+data Correction is Json { price: Price, from: Date }
+
+// `already_billed` is how many deliveries were left at another price, if any were.
+data Corrected is Json { deliveries: Int, already_billed: Int? }
+
+fn correct_price(office: Office, edit tx: Tx, id: Int, new: Correction) -> Created<Corrected> {
+  // It has no way to the stock, or to what was ordered for a date.
+  claim never uses access.stock
+  claim never uses access.adjustments
+  claim never uses access.pauses
+
+  // The statements count back from today, since Postgres won't read a date in the year 0.
+  today = calendar.today()
+  days_back = time.days_between(new.from, today)
+  error.check(days_back >= 0, "A correction can't begin after today.")
+  set_price(office, edit tx, id, NewPrice { price: new.price })
+
+  mispriced = access.deliveries(office).where("""
+    stall_id = {id} and date >= {today}::date - {days_back}::int and price <> {new.price}
+    """)
+
+  // A bill never changes, and its cups are credited at the price that they were billed.
+  changed = tx.execute_and_count("update {mispriced} set price = {new.price} where bill_id is null")
+  left = row.required(tx.one<Int>("select count(*) from {mispriced}"))
+  Created(Corrected { deliveries: changed, already_billed: if left > 0 { left } else { none } })
 }
 
 data NewStorage is Json { storage: Cups }
