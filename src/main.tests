@@ -3,7 +3,7 @@ import random { Rng }
 import server/scenarios { kill, start }
 import ./model { Model, Step }
 import ./scenes { office, with_server }
-import ./trade { any_bill, any_count, any_order, any_round, any_settlement }
+import ./trade { any_bill, any_correction, any_count, any_order, any_round, any_settlement }
 
 with scenarios, keys.Keys, keys.KeyChecks = scenes.fake_keys()
 
@@ -46,6 +46,7 @@ fn Day.trade(edit self, edit rng: Rng, days_between_bills: Int) {
 
   if rng.below(2) == 0 { @add(any_settlement(edit rng, @model)) }
   for _ in 0..rng.below(4) { @count_any(edit rng) }
+  if rng.below(3) == 0 { @add(any_correction(edit rng, @model)) }
   if rng.below(days_between_bills) == 0 { @add(any_bill(edit rng, @model)) }
   billed = @model.deliveries.filter(each => each.billed is not none)
   for _ in 0..rng.below(7) { @add(any_count(edit rng, rng.choice(billed) else break)) }
@@ -119,6 +120,15 @@ test "the random trade has the hard cases" {
             met.increment("an old delivery's count by the {by.name}, with {status}")
           (:count(_, _, _, _, _), 409) => met.increment("a refused count")
           (:credit(_, _), _) => met.increment("a credit, with {status}")
+          (:correct_price(stall, cents, from), 201) => for each in day.model.deliveries {
+            if each.stall != stall or each.cents == cents { continue }
+            if each.day >= from {
+              met.increment("a correction that leaves a billed delivery")
+            } else if each.billed is none {
+              met.increment("a correction that leaves an earlier delivery")
+            }
+          }
+          (:correct_price(_, _, _), 400) => met.increment("a refused correction")
           (:decline(_, _), _) => met.increment("a decline, with {status}")
           else => {}
         }
@@ -153,7 +163,7 @@ test "the random trade has the hard cases" {
     }
   }
 
-  expect met.size == 26 and met.all((_, times) => times >= 3)
+  expect met.size == 29 and met.all((_, times) => times >= 3)
 }
 
 test "dates at the ends of the calendar are answered or refused, and never a server error" {

@@ -15,6 +15,7 @@ pub table Counter | account: Int {
 pub type Step =
   | set_pattern(stall: Int, cups: List<Int>)
   | set_price(stall: Int, cents: Int)
+  | correct_price(stall: Int, cents: Int, from: Int)
   | set_storage(stall: Int, cups: Int)
   | set_carry_over(stall: Int, cups: Int?)
   | adjust(stall: Int, kind: Kind, day: Int, cups: Int)
@@ -144,6 +145,17 @@ fn Model.attempt(edit self, step: Step) -> Int {
   match step {
     :set_pattern(stall, cups) => @stalls[stall].pattern = cups
     :set_price(stall, cents) => @stalls[stall].cents = cents
+    :correct_price(stall, cents, from) => {
+      if from > @today { return 400 }
+      @stalls[stall].cents = cents
+      for edit each in @deliveries {
+        if each.stall == stall and each.day >= from and each.billed_in is none {
+          each.cents = cents
+        }
+      }
+
+      return 201
+    }
     :set_storage(stall, cups) => @stalls[stall].storage = cups
     :set_carry_over(stall, cups) => @stalls[stall].carry_over = cups
     :adjust(stall, kind, day, cups) => {

@@ -6,7 +6,7 @@ import tasks
 import server/scenarios
 import ./model { Model, Step }
 import ./scenes { office, with_server }
-import ./trade { any_bill, any_count, any_order, any_round, any_settlement }
+import ./trade { any_bill, any_correction, any_count, any_order, any_round, any_settlement }
 
 with scenarios, keys.Keys, keys.KeyChecks = scenes.fake_keys()
 
@@ -14,13 +14,14 @@ const orders: List<List<Int>> = [[0, 1, 2], [0, 2, 1], [1, 0, 2], [1, 2, 0], [2,
 
 // Counts are of the last few deliveries, so that they often meet each other, a recall or a bill.
 fn any_step(edit rng: Rng, model: Model) -> Step {
-  match rng.below(12) {
+  match rng.below(13) {
     0 => :fire(rng.below(100))
     1 => :take_stock(rng.below(100))
     2 | 3 => any_order(edit rng, model)
     4 | 5 => if model.rounds.has(model.today) { :recall } else { any_round(edit rng, model) }
     6 => any_bill(edit rng, model)
     7 | 8 => any_settlement(edit rng, model)
+    9 => any_correction(edit rng, model)
     else => any_count(edit rng, rng.choice(model.deliveries.last_items(6)) else return :send(none))
   }
 }

@@ -1,4 +1,5 @@
 import keys
+import tasks
 import server/scenarios
 import ./scenes {
   TestStall, add_account, add_stall, bill, count_cups, fire, march, office, pass_days, send_today,
@@ -254,5 +255,31 @@ test "a correction leaves a bill as it was, and its cups are still credited at t
     bill_week_of(8)
     expect lines_of(2, "amount") == ["170.00"] and amount_of(2) == "85.00"
     expect corrected(ann, 8.50, from: march(1)) == `{"deliveries":0,"already_billed":1}`
+  })
+}
+
+test "a correction that meets a round and a billing reaches the round, and says if it was billed" (
+  delays: [scenes.Delay; 3],
+) {
+  with_server(() => {
+    ann = stall_paying(1)
+    deliver_on([1])
+    go_to_march(8)
+    replies = simulate(only: [], () => tasks.map_index(3, i => {
+      scenes.start_after(delays[i])
+      match i {
+        0 => scenes.correct_price(ann, 2, from: march(1))
+        1 => bill(1)
+        else => send_today()
+      }
+    }))
+
+    expect replies.all(reply => reply.status() == 201)
+    _ = count_cups(8, ann, sound: 100, broken: 0)
+    bill_week_of(8)
+    bills = office().get("/bills")
+    first_amount = if replies[0].contains("already_billed") { "100.00" } else { "200.00" }
+    expect bills.json_at("items.0.amount") == first_amount
+    expect bills.json_at("items.1.amount") == "200.00"
   })
 }

@@ -30,6 +30,12 @@ pub fn any_order(edit rng: Rng, model: Model) -> Step {
   }
 }
 
+// It may begin tomorrow, or before the first day. There are few prices, so that some are repeated.
+pub fn any_correction(edit rng: Rng, model: Model) -> Step {
+  days_back = [-1, 0, 1, 2, 5, 10, 30][rng.below(7)]
+  :correct_price(rng.below(3), [0, 85, 150, 850][rng.below(4)], model.today - days_back)
+}
+
 // Counts a delivery, or counts it again, with a few more or fewer sound cups. Now and then nearly
 // all of them break, and more often if some are free.
 pub fn any_count(edit rng: Rng, delivery: model.Delivery) -> Step {
@@ -86,6 +92,10 @@ pub fn take_step(callers: Callers, today: Int, step: Step) -> Reply {
     :set_price(stall, cents) => office().put(
       "/stalls/{stalls[stall].id}/price",
       json.object().put("price", Money.units(cents)).finish(),
+    )
+    :correct_price(stall, cents, from) => office().post(
+      "/stalls/{stalls[stall].id}/price-corrections",
+      json.object().put("price", Money.units(cents)).put("from", date_of(from)).finish(),
     )
     :set_storage(stall, cups) =>
       stalls[stall].put("storage", json.object().put("storage", cups).finish())
