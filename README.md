@@ -157,7 +157,8 @@ These hold of the functions that decide them, for every call that returns:
 
 The proofs stop at those functions. They say nothing of the SQL that loads and saves their rows. The
 compiler checks that only their own routes reach the firings or write the stocktakes, and that no
-statement names the table of sums that the cups owed are checked against.
+statement names the table of sums that the cups owed are checked against. It also checks that a price
+correction doesn't reach the tables of the stock, the changes and extras, or the pauses.
 
 ### Checked by the database
 These aren't proved. Postgres checks them by the end of each transaction, and a route that broke one
@@ -181,6 +182,8 @@ would get 500 and save nothing:
 - That a count is given the right caller's role and the right age of its delivery.
 - That a round applies each ordering stall's carry-over limit before it's shared.
 - That a credit is given the stall's deliveries latest first, and goes on the very next bill.
+- Which deliveries a price correction reaches, and that it leaves their counts, the pattern and the cups
+  owed as they were.
 - Choosing a week's deliveries, and what each reply shows.
 - Who may do what, and that stalls are kept apart.
 - Requests that race or are repeated.

@@ -99,6 +99,10 @@ test "no carrier can tell what a stall pays" {
     cal = add_account("cal", "carrier")
     _ = worlds.secretly(owner: ann.keeper, outsiders: [cal], () => lower_price(ann))
     _ = trade_for_a_week(ann, bo, anns_cups: 50)
+    _ = worlds.secretly(owner: ann.keeper, outsiders: [cal], () => {
+      scenes.correct_price(ann, 2, from: "2027-03-01")
+    })
+
     try_declines(cal)
     worlds.also_get(lists)
   })

@@ -24,6 +24,7 @@ SMALL_WRITES = [
     ("PUT", "/stalls/{stall}/storage", {"storage": 300}, 204),
     ("PUT", "/stalls/{stall}/carry-over", {"cups": 10}, 204),
     ("PUT", "/stalls/{stall}/price", {"price": 1}, 204),
+    ("POST", "/stalls/{stall}/price-corrections", {"price": 1, "from": last_week}, 201),
     ("PUT", "/stalls/{stall}/pattern", {today.strftime("%A").lower(): 100}, 204),
     ("PUT", "/stalls/{stall}/changes/{tomorrow}", {"cups": 5}, 204),
     ("PUT", "/stalls/{stall}/pauses/{next_week}", {}, 204),

@@ -20,6 +20,11 @@ def call(method, path, body=None, status=200):
     return reply
 
 
+def correct_price(stall, price):
+    body = {"price": price, "from": datetime.date.min}
+    return call("POST", f"/stalls/{stall}/price-corrections", body, 201)
+
+
 def add_stalls_and_last_week():
     """The real clock can't be moved, so last week's deliveries go straight into the database."""
     statements = f"""
@@ -58,8 +63,12 @@ def check():
     call("DELETE", f"/rounds/{today}", status=204)
     assert call("GET", "/stock")["cups"] == wanted // 2
 
+    for price in [0, PRICE]:
+        assert correct_price(1, price) == {"deliveries": 7}
+
     billed = call("POST", "/bills", {"week": last_week}, 201)
     assert (billed["bills"], billed["amount"]) == (STALLS, 7 * wanted * PRICE)
+    assert correct_price(1, 0) == {"deliveries": 0, "already_billed": 7}
     assert len(call("GET", f"/bills?week={last_week}")["items"]) == 500
     assert len(call("GET", f"/bills/{STALLS}")["lines"]) == 7
 
@@ -99,7 +108,20 @@ def check_giving_up():
     assert owed == [(0, 2 * CUPS), (CUPS, CUPS)]
 
 
+def check_long_correction():
+    """The last stall also has ten years of deliveries that were never billed."""
+    days = f"select date '{last_week}' - 1 - n as date from generate_series(1, 3650) n"
+    served.run_sql(f"""
+        insert into round select date, 1 from ({days}) days;
+        insert into firing (date, cups) values ('{last_week}', 3650);
+        insert into delivery (date, stall_id, price, storage, ordered, share, free_makeup, chargeable_makeup)
+        select date, {STALLS}, {PRICE}, {CUPS}, 1, 1, 0, 0 from ({days}) days;
+        """)
+    assert correct_price(STALLS, 1) == {"deliveries": 3651, "already_billed": 7}
+
+
 with served.copies(1):
     check()
     check_credits()
     check_giving_up()
+    check_long_correction()
