@@ -197,6 +197,7 @@ would get 500 and save nothing:
 | src/privacy.tests | Changes a stall's orders, counts or price, and expects the same replies to another stall, if there are enough cups for both. Carriers can't tell its price or what it means to order |
 | test/two_copies.py | Races rounds, recalls, changes, firings, counts, settlements and bills on two real copies of the server |
 | test/largest.py | Runs the built server with 10,000 stalls |
+| test/long_correction.py | Corrects the price of ten years of one stall's deliveries |
 | test/busy.py | Sends a round, recalls it and makes the bills for 10,000 stalls, while others keep writing |
 
 NOTES.md has the open questions and the smaller rules.

@@ -108,20 +108,7 @@ def check_giving_up():
     assert owed == [(0, 2 * CUPS), (CUPS, CUPS)]
 
 
-def check_long_correction():
-    """The last stall also has ten years of deliveries that were never billed."""
-    days = f"select date '{last_week}' - 1 - n as date from generate_series(1, 3650) n"
-    served.run_sql(f"""
-        insert into round select date, 1 from ({days}) days;
-        insert into firing (date, cups) values ('{last_week}', 3650);
-        insert into delivery (date, stall_id, price, storage, ordered, share, free_makeup, chargeable_makeup)
-        select date, {STALLS}, {PRICE}, {CUPS}, 1, 1, 0, 0 from ({days}) days;
-        """)
-    assert correct_price(STALLS, 1) == {"deliveries": 3651, "already_billed": 7}
-
-
 with served.copies(1):
     check()
     check_credits()
     check_giving_up()
-    check_long_correction()
