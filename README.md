@@ -122,43 +122,49 @@ Nothing is then saved, and they can be asked for again.
 
 ## What's proved, and what's tested
 ### Proved
-These hold of the functions that decide them, for every call that returns:
+These are proved of the calculations, whenever those give an answer. Loading the right rows for them and
+saving their answers isn't proved. Nor is which price a delivery has, corrected or not.
 - A stall orders its pattern's cups for the date's weekday. A change overrides that, an extra adds to
   either, and a paused stall orders nothing.
-- A round takes no more cups than it's given, and sends no stall more than it ordered or is owed. A
-  stall that ordered nothing is sent nothing.
-- Makeup cups never push a delivery beyond the stall's storage.
+- A round sends no more cups than are available, and sends no stall more than its order and the cups
+  that it's owed. A stall that ordered nothing is sent nothing.
+- Makeup cups never push a delivery beyond the stall's storage, as it stands when the round is sent.
 - Basic parts come first, then excesses, then free replacements, and then other shortages. So no stall
-  is sent any excess while a basic part is cut. Whichever runs short, what each stall gets of it is less
-  than one cup from its exact proportion. For makeup, that's a proportion of what's owed and fits. Cups
-  are only left over once each stall that ordered has all that it's owed or can store.
+  is sent any excess while a basic part is cut. Cups are only left over once each stall that ordered has
+  all that it's owed or can store.
+- Whichever of those four runs short, each stall gets its proportion of it, to within one cup. For
+  makeup, the proportions go by the cups that are owed and would fit in the stall's storage.
 - Sending, counting or recalling a delivery loses no cup. Each one that's short or broken is owed. It's
   owed free if it had been billed. If fewer sound cups arrive than there were free replacements, the
   rest of those are still owed free.
 - A carrier's count of a billed delivery that's over 14 days old is refused as closed, and changes
-  nothing. Any other count is only refused if it has more cups than were sent, has sound cups that its
-  bill missed, or finds cups that were credited against it, or that are neither owed nor given up.
-- A recall is only refused after a count, or if the shortage that it would undo is more than the
-  chargeable cups owed and given up. A recall or a count only takes back given-up cups once no
-  chargeable ones are left.
+  nothing. Any other count is taken if it fits what was sent and doesn't raise the sound cups.
+- A count that raises the sound cups, and fits what was sent, is only refused if it's closed, if its
+  bill missed those cups, if they've been credited, or if too few of their kind, free or chargeable,
+  are left to cancel. Given-up cups count as chargeable here.
+- Today's round can be recalled unless one of its deliveries has been counted, or it left a stall short
+  by more than that stall's chargeable and given-up cups now come to. A recall or a count only takes
+  back given-up cups once no chargeable ones are left.
 - A decline gives up just the chargeable cups that it names, and a carry-over limit just those above
   it. Neither touches the free cups. A credit moves just the free cups that it names. A decline or a
   credit is refused if, and only if, it's for more than is owed of its kind, and then moves nothing.
 - A credit is only set against cups that were billed and lost and haven't been credited, each at its
-  delivery's price. It fills the deliveries in the order that it's given them.
-- A bill charges for exactly the sound cups that aren't free replacements and haven't been billed, each
-  at its delivery's price. It marks each delivery with those cups, leaves none for a second bill, and
-  changes nothing else about it.
-- If a stall's cups owed agree with all of its deliveries, then each cup that it ordered has arrived
-  sound, is on its way, is owed, or was given up or credited, and is only one of those. Its cups billed
-  and given up together are no more than it ordered. Its credited cups and sound free replacements
-  together are no more than the billed cups that it lost. And its deliveries have room to credit all of
-  its free cups.
+  delivery's price. It uses up one delivery's lost cups before it goes on to the next.
+- A bill's lines charge for exactly the sound cups that aren't free replacements and haven't been
+  billed, each at its delivery's price. Those cups are marked as billed, so no second bill charges for
+  them, and nothing else about the delivery changes. Taking credits off the bill isn't proved.
+- So long as a stall's cups owed agree with all of its deliveries, which the database checks:
+  - Each cup that it ordered has arrived sound, is on its way, is owed, or was given up or credited, and
+    is only one of those.
+  - Its cups billed and given up together are no more than it ordered.
+  - Its credited cups and sound free replacements together are no more than the billed cups that it lost.
+  - Its deliveries have room to credit all of its free cups.
 
-The proofs stop at those functions. They say nothing of the SQL that loads and saves their rows. The
-compiler checks that only their own routes reach the firings or write the stocktakes, and that no
-statement names the table of sums that the cups owed are checked against. It also checks that a price
-correction doesn't reach the tables of the stock, the changes and extras, or the pauses.
+The compiler also checks which tables the routes' own SQL reaches, though not what the database's
+triggers then do:
+- Only the routes for firings reach the firings, and only `PUT /stock` writes a stocktake.
+- No route reaches the sums that the cups owed are checked against.
+- A price correction doesn't reach the stock, the changes and extras, or the pauses.
 
 ### Checked by the database
 These aren't proved. Postgres checks them by the end of each transaction, and a route that broke one
