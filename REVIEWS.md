@@ -51,3 +51,59 @@ someone. The first is new with price corrections, and is the open question in NO
 7. **Slow bills fail while others write.** With 10,000 stalls and three weeks of counts to bill, they got
    503 after 32 s, and other writes waited up to 15 s. They went through once the others had stopped.
    One week took under 4 s.
+
+## 2027-01-09, at 36cf85e
+A second review of the same code, which looked where the first didn't. It found two small bugs. The first
+review's bug and its seven gaps weren't tried again, and the code hasn't changed since.
+
+### What was tried
+The built server ran on a real database, with the saved dates moved back to make weeks pass, and large
+histories loaded by SQL. What needed the clock to move was tried in tests that aren't committed.
+- Upgrades from four earlier builds, each with its own bills, tokens and keys, and a round under way. The
+  build before price corrections also ran beside this one. A backup was made, restored and used.
+- The database's connections cut over 300 times in 216 writes, about 90 of them as a commit was answered.
+  Each write was retried under its key. Every reply and total matched a run with no cuts, apart from ids.
+- Up to 100 callers at once on two copies, with 60 to 2,000 stalls: changes racing the round, and counts
+  and credits racing the bills. None got a server error, and just the accepted changes were in the round.
+- 10,000 stalls with missing or stale statistics in Postgres, and with a change and an extra each on one
+  date. A round took under 2 s, and a week's bills under 5 s.
+- One credit over ten years of a stall's deliveries. It was right, but took 7 s, against 2 s for five years.
+- Paging to the end of every list but the extras, odd patterns, pauses, counts and filters, a full stock,
+  bad time zones, and a round just before midnight.
+
+### Bugs
+**1. A write that's sent again under its `Idempotency-Key` is done twice, if a day has passed.**
+- *Input:* A stall is owed 20 free cups at 1.50. `POST /stalls/1/credits` with `{"cups": 10}` is sent under
+  a key. The same request is sent three days later, as when a reply is lost on Friday and retried on Monday.
+- *Right answer:* The first reply again, with 10 cups credited and 10 still owed. README.md says that such
+  a write "is only done once", and neither it nor NOTES.md gives a time limit. If a day is what the owner
+  wants, it's that promise which is wrong.
+- *What it did:* It credited all 20, for 30.00, and a credit can't be undone. The two replies were
+  identical, so nothing warns the caller. A firing of 500 was also entered twice, for a stock of 1,000.
+- *Where it begins:* The firing's repeat was recognized after 23 hours, and not after 25.
+
+**2. After an upgrade from the first release, recalling that day's round loses its cups.**
+- *Input:* On the build at 2fa0106, add a stall that orders 100, fire 100 and send the round. Stop it, start
+  this build on the same database, and recall the round. Nobody enters a stocktake.
+- *Right answer:* A stock of 100. README.md says that a recall puts the cups back unless a stocktake was
+  entered after the round.
+- *What it did:* 204, with a stock of 0. The round was sent again with no cups, and the stall was owed 100.
+- *How far it goes:* Only a round from before the upgrade, on that same day, and a stocktake mends the
+  stock. Upgrades from 781c737, 2efaac6 and 74d1628 gave the right stock.
+
+### For the owner to decide
+Each follows from a rule in README.md or NOTES.md, so none is counted as a bug. Each was seen.
+1. **A wrong count can't be put right once a round has made it up, even before its bill.** 100 sound cups
+   are entered as 10, and the next round sends 90 more. The office's count of 100 then gets 409
+   `already_made_up`, so the stall has 290 cups and is billed for 200. Likewise any carrier can count a
+   billed delivery of 12 days ago as all broken, and once 100 free cups have gone, that count stays.
+2. **A round that wasn't entered on its day can't be entered later.** If the carts go out while the service
+   is down, the next day's `POST /rounds` for that date gets 409 `not_today`, and its counts get 404. Those
+   cups can't be billed as that day's, and their breakage isn't owed.
+3. **A week that the bookkeeper skips stays unbilled, with no warning.** The week of 8 March is billed and
+   that of 1 March isn't. The reply has `awaiting_count` 0, and says nothing of the earlier 300.00. It's
+   billed properly if someone notices.
+4. **One stray count stops a round's recall for good.** A carrier enters 0 sound and 0 broken against
+   today's date by mistake. The recall gets 409 `already_counted`, and no route withdraws a count.
+5. **A stall that lifts its pause just after the round isn't told that it's too late.** It gets 204, is sent
+   nothing that day, and is owed nothing. A change for the same date gets 409 `round_sent`.
