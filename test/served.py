@@ -80,3 +80,22 @@ def credit_every_delivery(cups):
         select date, stall_id, {cups}, price from delivery where billed is not null;
         update stall set cups_credited = (select sum(credited) from delivery where stall_id = stall.id);
         """)
+
+
+def add_late_counts(stalls, weeks, until):
+    """Adds stalls that had 100 sound cups at 1.00 on each day of the weeks before `until`.
+
+    All but the last of those weeks were billed before any count was entered. The rows leave nothing
+    owed, so they're loaded without the triggers, which would take minutes.
+    """
+    run_sql(f"""
+        insert into stall (name, price, storage) select 'stall', 1, 300 from generate_series(1, {stalls});
+        insert into round select date '{until}' - n, {100 * stalls} from generate_series(1, {7 * weeks}) n;
+        insert into firing (date, cups) select date, cups from round;
+        insert into billed_week select date '{until}' - 7 * n from generate_series(2, {weeks}) n;
+        alter table delivery disable trigger user;
+        insert into delivery
+          (date, stall_id, price, storage, ordered, share, free_makeup, chargeable_makeup, sound, broken)
+        select date, id, price, storage, 100, 100, 0, 0, 100, 0 from round, stall order by date, id;
+        alter table delivery enable trigger user;
+        """)
