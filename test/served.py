@@ -72,6 +72,12 @@ def run_sql(statements):
     subprocess.run(["psql", "-q", os.environ["DATABASE_URL"], "-c", statements], check=True)
 
 
+def check_sql(query):
+    """The query has to answer true."""
+    answer = subprocess.check_output(["psql", "-At", os.environ["DATABASE_URL"], "-c", query])
+    assert answer == b"t\n", query
+
+
 def credit_every_delivery(cups):
     """Has each billed delivery lose this many cups and credits them, faster than the routes could."""
     run_sql(f"""
