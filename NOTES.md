@@ -27,6 +27,7 @@
     does the stock.
 13. A price correction touches no delivery dated before its `from`, and nothing of another stall's.
 14. My bill never changes once it's made, and nor does the price of any delivery on it.
+15. However late my deliveries are counted, they can be billed, and each only once.
 
 ## Other rules
 - There's one kind of cup, with a price for each stall.
@@ -79,6 +80,8 @@
   new credit gets no bill, and one whose cups were all free or broken gets a bill for nothing.
 - A credit goes on the next bill that's made, whichever week that's for, even if its cups were priced at
   nothing. A negative bill is paid by the cooperative, and nothing carries forward.
-- A delivery that's counted after its week was billed goes on the next bill for a later week.
+- A delivery that's counted after its week was billed goes on the next bill for a later week. If a
+  billing's million late ones run out within a date, the older stalls' go first. Its `awaiting_count`
+  leaves out those that were counted and have to wait.
 - Bills' numbers may have gaps.
 - Stalls and accounts are never deleted. A stall leaves by a pause with no end.

@@ -43,7 +43,8 @@ are fired, and 5 of those break, so 25 are owed.
    gets 409 `count_closed`. The office can count it at any age.
 4. **The bookkeeper bills each week** once it's over. Cups that were lost before their bill are owed as
    `chargeable`, and billed when they do arrive. Cups that were lost after it are owed as `free`. A
-   delivery that's counted too late for its week goes on the next bill.
+   delivery that's counted too late for its week goes on the next bill. One billing takes all of its
+   own week's deliveries, and **up to a million late ones,** oldest first. Any more wait for later bills.
 
 Basic parts come first so that one huge order can't take a short firing. That doesn't guard
 against a mistyped pattern or storage, or a stall that inflates them.
@@ -117,8 +118,8 @@ A list has up to 500 `items`, and a `next` to pass as `?after=`. A refusal has a
 a `code` too. A write that's sent again with the same `Idempotency-Key` header is only done once, apart
 from a new token. There can be 10,000 stalls, each with up to a million cups in an order, at up to
 10,000.00 a cup. Other writes may have to wait while a round is sent or the bills are made, which is a
-few seconds with that many stalls. Bills that take over 15 seconds can fail while others are writing.
-Nothing is then saved, and they can be asked for again.
+few seconds with that many stalls. A million late deliveries take a minute or so to bill. Bills that take
+over 15 seconds can fail while others are writing. Nothing is then saved, and they can be asked for again.
 
 ## What's proved, and what's tested
 ### Proved
@@ -190,7 +191,8 @@ would get 500 and save nothing:
 - That a credit is given the stall's deliveries latest first, and goes on the very next bill.
 - Which deliveries a price correction reaches, and that it leaves their counts, the pattern and the cups
   owed as they were.
-- Choosing a week's deliveries, and what each reply shows.
+- Choosing a week's deliveries and the late ones, so that all are billed in the end, and what each reply
+  shows.
 - Who may do what, and that stalls are kept apart.
 - Requests that race or are repeated.
 
@@ -205,5 +207,6 @@ would get 500 and save nothing:
 | test/largest.py | Runs the built server with 10,000 stalls |
 | test/long_correction.py | Corrects the price of ten years of one stall's deliveries |
 | test/busy.py | Sends a round, recalls it and makes the bills for 10,000 stalls, while others keep writing |
+| slow/backlogs.py | Bills backlogs of late counts, of up to 10,000 stalls or ten years. It's run by hand, as its top says |
 
 NOTES.md has the open questions and the smaller rules.

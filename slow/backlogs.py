@@ -19,7 +19,7 @@ from served import last_week
 MAX_LATE = 1_000_000
 
 # The stalls, and the weeks that each has waiting.
-SHAPES = [(10_000, 16), (2_000, 104), (300, 520), (1, 520)]
+SHAPES = [(10_000, 13), (10_000, 16), (2_000, 104), (300, 520), (1, 520)]
 
 
 def check(stalls, weeks):
@@ -32,6 +32,7 @@ def check(stalls, weeks):
         print(f"{stalls} stalls with {late} late: {status} in {time.monotonic() - began:.2f} s")
         taken = min(late, MAX_LATE)
         assert status == 201 and reply["amount"] == 100 * (own + taken), reply
+        assert reply["bills"] == min(stalls, own + taken), reply
 
         late -= taken
         served.check_sql(f"""

@@ -1,20 +1,21 @@
 // The bookkeeper's weekly bills. A week runs from Monday to Sunday, and goes by its Monday.
 import error
 import json { Json }
+import settings
 import sql { Row }
 import time { Date }
 import server/db { Page, Tx }
 import server/http { Created }
 import server/row
 import server/verbs { Verbs }
-import ./access { Bookkeeper, Reader }
+import ./access { Bookkeeper, Deliveries, Reader }
 import ./billing { Item, Total }
 import ./calendar
 import ./stalls { Paging }
 import ./units { Money, Price }
 
 pub fn add_routes(edit router: http.Router<Text>) {
-  // This takes about a second for each 3,000 stalls.
+  // This takes about a second for each 20,000 deliveries.
   router.with(http.Options { time_limit: 5m }, slow => slow.change("POST /bills", bill_week))
   router.query("GET /bills", list_bills)
   router.query("GET /bills/:id", show_bill)
@@ -22,9 +23,13 @@ pub fn add_routes(edit router: http.Router<Text>) {
 
 // ## Making the bills
 
+// Late counts can pile up without end, but a request's time and memory can't. So a billing takes no
+// more than `late` of those deliveries, and reads about `batch` deliveries at a time.
+pub data Limits { late: Int = 1_000_000, batch: Int = 40_000 }
+
 data Week is Json { week: Date }
 
-// `awaiting_count` is how many deliveries were left for a later bill.
+// `awaiting_count` is how many deliveries were left for a later bill, for want of a count.
 data BilledWeek is Json { week: Date, bills: Int, cups: Int, amount: Money, awaiting_count: Int }
 
 data Unbilled is Row { stall_id: Int, item: Item }
@@ -34,7 +39,7 @@ data UnbilledCredit is Row { stall_id: Int, amount: Money }
 data NewBill is Row { stall_id: Int, week: Date, total: Total, credit: Money = 0 }
 
 // The cups that one delivery is billed for.
-data Mark { date: Date, stall_id: Int, billed: Int }
+data Mark { stall_id: Int, billed: Int }
 
 fn bill_week(bookkeeper: Bookkeeper, edit tx: Tx, wanted: Week) -> Created<BilledWeek> {
   week = wanted.week
@@ -53,18 +58,25 @@ fn bill_week(bookkeeper: Bookkeeper, edit tx: Tx, wanted: Week) -> Created<Bille
     date < {week}::date + 7
     and date_trunc('week', date::timestamp)::date in (select billed_week.week from {weeks})
     """)
-  unbilled = tx.all<Unbilled>("""
-    select * from {due} where sound is not null and bill_id is null order by stall_id, date
-    """)
+  limits = settings.Given<Limits>.get()
+  counted = due.where("sound is not null and bill_id is null").read_only()
+  taken = without_newest_late(edit tx, counted, week, limits.late)
 
-  var by_stall = Map<Int, NewBill>(), marks = List<Mark>()
-  for of_stall in unbilled.chunks_by(each => each.stall_id) {
-    stall_id = of_stall[0].stall_id
-    var items = of_stall.map(each => each.item)
-    by_stall[stall_id] = NewBill { stall_id, week, total: billing.bill(edit items) }
-    for item in items {
-      billed = item.delivery.billed else panic("only counted deliveries were read")
-      marks.push(Mark { date: item.date, stall_id, billed })
+  var by_stall = Map<Int, NewBill>(), marks = Map<Date, List<Mark>>()
+  for batch in batches(edit tx, taken, limits.batch) {
+    unbilled = tx.all<Unbilled>("""
+      select * from {taken} where stall_id between {batch.first} and {batch.last}
+      order by stall_id, date
+      """)
+
+    for of_stall in unbilled.chunks_by(each => each.stall_id) {
+      stall_id = of_stall[0].stall_id
+      var items = of_stall.map(each => each.item)
+      by_stall[stall_id] = NewBill { stall_id, week, total: billing.bill(edit items) }
+      for item in items {
+        billed = item.delivery.billed else panic("only counted deliveries were read")
+        marks.get_or_insert(item.date, []).push(Mark { stall_id, billed })
+      }
     }
   }
 
@@ -97,10 +109,43 @@ fn bill_week(bookkeeper: Bookkeeper, edit tx: Tx, wanted: Week) -> Created<Bille
   })
 }
 
+data DeliveryKey is Row { date: Date, stall_id: Int }
+
+// Keeps all of the week's own deliveries, and the oldest of the late ones, up to `most` of those.
+fn without_newest_late(
+  edit tx: Tx,
+  take deliveries: sql.Rows<Deliveries>,
+  week: Date,
+  most: Int,
+) -> sql.Rows<Deliveries> {
+  first_left = tx.one<DeliveryKey>("""
+    select date, stall_id from {deliveries} where date < {week}
+    order by date, stall_id offset {most} limit 1
+    """)
+    else return deliveries
+
+  deliveries.where("""
+    (date >= {week} or (date, stall_id) < ({first_left.date}::date, {first_left.stall_id}::bigint))
+    """)
+}
+
+// The stalls from one id to another.
+data Batch is Row { first: Int, last: Int }
+
+// Splits the stalls so that each batch has about `size` of these deliveries.
+fn batches(edit tx: Tx, deliveries: sql.Rows<Deliveries>, size: Int) -> List<Batch> {
+  tx.all<Batch>("""
+    select min(stall_id) as first, max(stall_id) as last
+    from (select stall_id, sum(count(*)) over (order by stall_id) as so_far
+      from {deliveries} group by stall_id) as counted
+    group by ceil(so_far / {size}::bigint)
+    """)
+}
+
 // Puts each delivery on its stall's bill for this week. Other writes may be waiting for the bills,
 // so a statement marks many deliveries. It searches its list for each one, so that's kept short.
-fn mark_billed(edit tx: Tx, bookkeeper: Bookkeeper, week: Date, marks: [Mark]) {
-  for date, of_date in marks.group_by(mark => mark.date) {
+fn mark_billed(edit tx: Tx, bookkeeper: Bookkeeper, week: Date, marks: Map<Date, List<Mark>>) {
+  for date, of_date in marks {
     for batch in of_date.chunks(500) {
       (stall_ids, cups) = (batch.map(mark => mark.stall_id), batch.map(mark => mark.billed))
       tx.must_change("""

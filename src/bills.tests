@@ -1,14 +1,17 @@
 import keys
+import random
 import tasks
 import server/db { Schema }
 import server/scenarios
 import server/test_db
 import ./database
 import ./main
+import ./model { Model, Step }
 import ./scenes {
   TestStall, add_account, add_daily_stall, bill, count_cups, fire, office, owed_to, pass_days,
   send_today, with_server,
 }
+import ./trade
 
 with scenarios, keys.Keys, keys.KeyChecks = scenes.fake_keys()
 
@@ -83,6 +86,89 @@ test "a delivery that's counted late goes on the next bill, and a skipped week k
     expect bill(15).int_at("cups") == 99
     expect bill(8).int_at("cups") == 98
     expect count_cups(8, ann, sound: 99, broken: 1).text_at("code") == "more_than_billed"
+  })
+}
+
+test "three weeks that are counted together go on one bill for each stall" {
+  with_server(() => {
+    stalls = [add_daily_stall("ann", 100, storage: 300), add_daily_stall("bo", 100, storage: 300)]
+    _ = office().put("/stalls/1/price", `{"price":1}`)
+    _ = office().put("/stalls/2/price", `{"price":0.5}`)
+    for day in 1..=21 {
+      if day is 8 | 15 {
+        billed = bill(day - 7)
+        expect billed.int_at("bills") == 0 and billed.int_at("awaiting_count") == 2 * (day - 1)
+      }
+
+      _ = fire(200)
+      _ = send_today()
+      pass_days(1)
+    }
+
+    for day in 1..=21 {
+      for stall in stalls { _ = count_cups(day, stall, sound: 100, broken: 0) }
+    }
+
+    expect bill(15).body
+      == `{"week":"2027-03-15","bills":2,"cups":4200,"amount":3150.00,"awaiting_count":0}`
+    for id in [1, 2] {
+      expect office().get("/bills/{id}").int_at("lines.size") == 21
+    }
+  })
+}
+
+// Plays a scene on a server with these limits, so that a few deliveries can stand for millions.
+fn with_limits(limits: Limits, scene: fn()) {
+  test_db.run(() => {
+    main.serve(limits) catch _ { return 1 }
+    0
+  }, database.Migrations.steps, scene)
+}
+
+// Takes a step on both the server and the model.
+fn take_on_both(edit model: Model, callers: trade.Callers, step: Step) {
+  expect (step, trade.take_step(callers, model.today, step).status()) == (step, model.apply(step))
+}
+
+test "a backlog that's over the limit is billed oldest first, until each delivery is on one bill" (
+  seed: u64,
+) {
+  set_time_limit(5m)
+  var rng = random.new(seed)
+  limits = Limits { late: 2 + rng.below(5), batch: 1 + rng.below(8) }
+  with_limits(limits, () => {
+    var model = Model { max_late: limits.late }
+    callers = trade.add_callers()
+    for stall in 0..3 {
+      take_on_both(edit model, callers, trade.any_pattern(edit rng, stall))
+    }
+
+    take_on_both(edit model, callers, :fire(1000))
+    for day in [0, 6, 7, 13, 14, 20, 21] {
+      pass_days(day - model.today)
+      model.today = day
+      if day < 21 { take_on_both(edit model, callers, :send(none)) }
+    }
+
+    // Two of the weeks are billed before any count, and then the counts come in bursts.
+    var weeks: List<Int> = [0, 7, 14]
+    rng.shuffle(edit weeks)
+    for monday in weeks[..2] { take_on_both(edit model, callers, :bill(monday)) }
+    for monday in [weeks[2]] + List.filled_by(12, i => 21 + 7 * i) {
+      for each in model.deliveries.filter(each => each.sound is none) {
+        if monday < 28 and rng.below(4) == 0 { continue }
+        take_on_both(edit model, callers, :count(each.stall, each.day, each.sent(), 0, :carrier))
+      }
+
+      take_on_both(edit model, callers, :bill(monday))
+      if model.deliveries.all(each => each.billed is not none) { break }
+      pass_days(7)
+      model.today += 7
+    }
+
+    for (path, body) in model.pages(none) { expect (path, office().get(path).body) == (path, body) }
+    expect test_db.rows("select coalesce(sum(cups), 0) from bill")
+      == test_db.rows("select sum(cups) from round")
   })
 }
 

@@ -55,7 +55,10 @@ fn reply_to_error(request: http.Request, failure: error.Error) -> http.Response 
 }
 
 // HOSTS lists the names that the server answers to, and DATABASE_URL names the database.
-fn main() {
+fn main() { serve(bills.Limits {}) }
+
+// Tests call this with small limits.
+pub fn serve(bill_limits: bills.Limits) {
   system.private_file_modes()  // so that this machine's other users can't read what it saves
   host = settings.host("HOST") else "127.0.0.1"
   port = settings.port("PORT") else 8080
@@ -84,7 +87,9 @@ fn main() {
   // Up to four cores serve requests. They share what's created above, and the database's
   // connections. Each has its own copy of anything that's created inside this call.
   cores.each(config.core_count(port), _ => {
-    with Db = opened, settings.Given = settings.give(time_zone) {
+    with Db = opened,
+        settings.Given = settings.give(time_zone),
+        settings.Given = settings.give(bill_limits) {
       http.serve(
         host,
         port,

@@ -99,6 +99,7 @@ pub data Model {
   credits: List<CreditedCup> = [],
   billed_weeks: Set<Int> = Set(),
   bills: List<Bill> = [],
+  max_late: Int = 1_000_000,
 }
 
 // The free and the chargeable cups that a stall is owed.
@@ -295,16 +296,21 @@ fn Model.credit(edit self, stall: Int, cups: Int) -> Int {
 fn Model.bill(edit self, monday: Int) -> Int {
   if @today < monday + 7 or @billed_weeks.has(monday) { return 409 }
   @billed_weeks.add(monday)
-  for stall in 0..names.size {
-    for edit each in @deliveries {
-      own_monday = each.day - each.day % 7
-      is_due = own_monday <= monday and @billed_weeks.has(own_monday)
-      if each.stall == stall and is_due and each.sound is not none and each.billed is none {
-        each.billed = each.paid_for()
-        each.billed_in = monday
-      }
-    }
 
+  // The deliveries are in the order that they were sent.
+  var late = 0
+  for edit each in @deliveries {
+    own_monday = each.day - each.day % 7
+    is_due = own_monday <= monday and @billed_weeks.has(own_monday)
+    if not is_due or each.sound is none or each.billed is not none { continue }
+    if own_monday < monday { late += 1 }
+    if own_monday == monday or late <= @max_late {
+      each.billed = each.paid_for()
+      each.billed_in = monday
+    }
+  }
+
+  for stall in 0..names.size {
     for edit cup in @credits {
       if cup.stall == stall and cup.billed_in is none { cup.billed_in = monday }
     }
