@@ -1,4 +1,6 @@
+import json
 import keys
+import random { Rng }
 import server/scenarios { TestClient, kill, start }
 import ./scenes {
   add_account, add_daily_stall, bill, count_cups, fire, given_up_by, office, owed_to, pass_days,
@@ -62,5 +64,85 @@ test "a decline and a firing that are repeated days later are done once for each
 
     expect under("b", add_account("dev", "office")).post("/firings", `{"cups":500}`).status() == 201
     expect in_stock() == 1000
+  })
+}
+
+// Setting the storage stands for all of the other writes.
+table Write | method: Str | path: Str            | field: Str | status: Int | hours_kept: Int {
+  firing    | "POST"      | "/firings"           | "cups"     | 201         | 720
+  credit    | "POST"      | "/stalls/1/credits"  | "cups"     | 201         | 720
+  decline   | "POST"      | "/stalls/1/declines" | "cups"     | 204         | 720
+  storage   | "PUT"       | "/stalls/1/storage"  | "storage"  | 204         | 24
+}
+
+data Request { caller: Int, key: Text, write: Write, cups: Int }
+data Done { request: Request, hour: Int, body: Text }
+
+fn Request.has_key_of(self, other: Request) -> Bool {
+  @caller == other.caller and @key == other.key
+}
+
+// It's often an earlier one again. Nobody is owed a thousand cups, so those may be refused.
+fn any_request(edit rng: Rng, earlier: [Done]) -> Request {
+  if rng.below(2) == 0 and rng.choice(earlier) is some(done) { return done.request }
+  Request {
+    caller: rng.below(2),
+    key: "key {rng.below(2)}",
+    write: Write.all[rng.below(4)],
+    cups: [1, 2, 1000][rng.below(3)],
+  }
+}
+
+// What each kind of write has come to, in the order of the table.
+fn totals() -> List<Int> {
+  owed = office().get("/owed")
+  [
+    in_stock(),
+    owed.int_at("items.0.credited"),
+    owed.int_at("items.0.given_up"),
+    office().get("/stalls/1").int_at("storage"),
+  ]
+}
+
+test "for as long as a key is kept, only the first request under it changes anything" (seed: u64) {
+  set_time_limit(5m)
+  with_server(() => {
+    // Ann is owed 100 free cups and 100 chargeable ones.
+    ann = add_daily_stall("ann", 200)
+    _ = fire(100)
+    _ = send_today()
+    _ = count_cups(1, ann, sound: 100, broken: 0)
+    pass_days(7)
+    _ = bill(1)
+    _ = count_cups(1, ann, sound: 0, broken: 100)
+
+    callers = [office(), add_account("dev", "office")]
+    var rng = random.new(seed), hour = 0, kept = List<Done>(), expected = totals()
+    for _ in 0..20 {
+      hours = [0, 1, 23, 25, 72, 719][rng.below(6)]
+      scenarios.move_clock(1h * hours)
+      hour += hours
+      request = any_request(edit rng, kept)
+      kept.retain(done => hour < done.hour + done.request.write.hours_kept)
+
+      write = request.write
+      body = json.object().put(write.field, request.cups).finish()
+      reply = under(request.key, callers[request.caller]).call(write.method, write.path, body)
+      match kept.first_where(done => done.request.has_key_of(request)) {
+        some(done) if done.request == request =>
+          expect reply.status() == write.status and reply.body == done.body
+        some(_) => expect reply.status() == 409 and reply.text_at("code") == "key_reused"
+        none if write is :credit | :decline and request.cups > 100 =>
+          expect reply.text_at("code") == "more_than_owed"
+        none => {
+          expect reply.status() == write.status
+          edit total = expected[Int(write)]
+          total = if write is :storage { request.cups } else { total + request.cups }
+          kept.push(Done { request, hour, body: reply.body })
+        }
+      }
+
+      expect (request, totals()) == (request, expected)
+    }
   })
 }
