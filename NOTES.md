@@ -28,6 +28,7 @@
 13. A price correction touches no delivery dated before its `from`, and nothing of another stall's.
 14. My bill never changes once it's made, and nor does the price of any delivery on it.
 15. However late my deliveries are counted, they can be billed, and each only once.
+16. A credit, a decline or a firing that's repeated under its key within 30 days is done only once.
 
 ## Other rules
 - There's one kind of cup, with a price for each stall.
@@ -75,6 +76,8 @@
   delivery's cups were credited, though not for how much money.
 - A stall can only work out totals about the others. Stalls and bills are numbered in order, so it can
   tell roughly how many there are, and a short share depends on what they all ordered.
+- A key's time runs from its first write, and a repeat doesn't extend it. The upgrade to 30 days gives
+  them to each key that's still saved, whatever its write. One that was already forgotten stays so.
 - There's no rate limit. The office hands out every token, and can revoke it.
 - A week is billed once, and weeks may be billed in any order. A stall with no counted delivery and no
   new credit gets no bill, and one whose cups were all free or broken gets a bill for nothing.

@@ -11,8 +11,9 @@ Postgres 14 or later has to be installed. This serves http://127.0.0.1:8080, on 
 
 `stet release` builds it for the database that `DATABASE_URL` names. `TIME_ZONE` decides which date is
 today, and is UTC if it isn't set. `HOST` and `PORT` say where to listen. Any number of copies can share
-the database. But stop a build from before the migration `add_bill_credit` before you start a later
-one, since it would ignore carry-over limits and leave credits off its bills.
+the database. But stop a build from before the migration `keep_key_longer` before you start a later one,
+since it would only keep each `Idempotency-Key` for a day. One from before `add_bill_credit` would also
+ignore carry-over limits and leave credits off its bills.
 
 Here is a wet day, from another shell with the same two settings. The stall orders 100 cups, only 80
 are fired, and 5 of those break, so 25 are owed.
@@ -115,11 +116,17 @@ copy with another.
 | `GET /bills`, `/bills/:id` | `?week=`, `?stall_id=` | stall, bookkeeper |
 
 A list has up to 500 `items`, and a `next` to pass as `?after=`. A refusal has an `error`, and a 409 has
-a `code` too. A write that's sent again with the same `Idempotency-Key` header is only done once, apart
-from a new token. There can be 10,000 stalls, each with up to a million cups in an order, at up to
-10,000.00 a cup. Other writes may have to wait while a round is sent or the bills are made, which is a
-few seconds with that many stalls. A million late deliveries take a minute or so to bill. Bills that take
-over 15 seconds can fail while others are writing. Nothing is then saved, and they can be asked for again.
+a `code` too.
+
+A write that's sent again with the same `Idempotency-Key` header gets the first reply and changes nothing,
+and a different request under that key gets 409 `key_reused`. That lasts **30 days for a credit, a decline
+or a firing, and at least a day for any other write.** After that, the key counts as new. A key belongs to
+its caller, and a refused write doesn't use it up. A request for a new token ignores its key.
+
+There can be 10,000 stalls, each with up to a million cups in an order, at up to 10,000.00 a cup. Other
+writes may have to wait while a round is sent or the bills are made, which is a few seconds with that
+many stalls. A million late deliveries take a minute or so to bill. Bills that take over 15 seconds can
+fail while others are writing. Nothing is then saved, and they can be asked for again.
 
 ## What's proved, and what's tested
 ### Proved
@@ -194,12 +201,13 @@ would get 500 and save nothing:
 - Choosing a week's deliveries and the late ones, so that all are billed in the end, and what each reply
   shows.
 - Who may do what, and that stalls are kept apart.
-- Requests that race or are repeated.
+- Requests that race or are repeated, and how long a key is kept.
 
 | Test | What it does |
 |-|-|
 | src/main.tests | Compares the server with a plain model, src/model.tests, over 24 days of random trade |
 | src/races.tests | Sends random steps three at a time, and looks for an order of them that the model agrees with |
+| src/retries.tests | Sends random writes under a few keys, hours or weeks apart, and expects each to be done once |
 | src/database.tests | Sends the database writes that break its rules, and migrates the first release's rows |
 | src/access.tests | Calls every route as each role and as another stall, and searches for a server error |
 | src/privacy.tests | Changes a stall's orders, counts or price, and expects the same replies to another stall, if there are enough cups for both. Carriers can't tell its price or what it means to order |

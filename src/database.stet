@@ -416,5 +416,23 @@ pub Migrations is db.Schema {
       "delivery",
       "old.bill_id is null or new.price = old.price",
     ),
+
+    // src/retries.stet turns this on for a transaction. The keys that are already there don't show
+    // which write they were for, so all of those get the 30 days. `acted_once` is the server
+    // library's table, so read `stet doc MIGRATIONS.library` before upgrading Stet.
+    db.step(
+      "keep_key_longer",
+      """
+        create function keep_key_longer() returns trigger language plpgsql as $$
+        begin
+          new.until_ms := floor(extract(epoch from now() + interval '720 hours') * 1000);
+          return new;
+        end $$;
+        create trigger keep_key_longer before insert or update on acted_once
+          for each row when (current_setting('cups.keep_key_longer', true) = 'on')
+          execute function keep_key_longer();
+        update acted_once set until_ms = floor(extract(epoch from at + interval '720 hours') * 1000)
+        """,
+    ),
   ]
 }

@@ -364,3 +364,14 @@ test "a recall knows whether an older build's stocktake came before its round or
     expect scenes.stock_after_recall() == in_stock
   })
 }
+
+// The last release that kept every key for a day had these steps.
+const steps_before_longer_keys = 36
+
+test "a key that an older build saved is kept for 30 days from its write" {
+  saved: Sql = "insert into acted_once (who, key, sum, status) values ('1', 'a hash', '', 201)"
+  test_db.run(main.main, Migrations.steps[..steps_before_longer_keys], inserts: [saved], () => {
+    expect test_db.rows("select until_ms - floor(extract(epoch from at) * 1000) from acted_once")
+      == [["{(scenarios.day * 30).ms()}"]]
+  })
+}

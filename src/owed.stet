@@ -10,6 +10,7 @@ import ./access { Bookkeeper, Orderer, Reader, User }
 import ./billing { Item }
 import ./deliveries
 import ./ledger { Owed }
+import ./retries
 import ./stalls { Paging }
 import ./units { DayCups, Money, Price }
 
@@ -62,6 +63,7 @@ type CupsToSettle = Int where 1 <= it <= 1_000_000_000_000
 data Settlement is Json { cups: CupsToSettle }
 
 fn decline(user: Orderer, edit tx: Tx, id: Int, wanted: Settlement) {
+  retries.keep_key_for_30_days(edit tx)
   var still_owed = load(edit tx, user, id)
   ledger.decline(edit still_owed, wanted.cups) catch refusal { fail deliveries.refused(refusal) }
   save(edit tx, user, id, still_owed)
@@ -73,6 +75,7 @@ data Credited is Json { cups: Int, amount: Money }
 data NewCredit is Row { date: Date, stall_id: Int, cups: DayCups, price: Price }
 
 fn credit(bookkeeper: Bookkeeper, edit tx: Tx, id: Int, wanted: Settlement) -> Created<Credited> {
+  retries.keep_key_for_30_days(edit tx)
   var still_owed = load(edit tx, bookkeeper, id)
   ledger.credit(edit still_owed, wanted.cups) catch refusal { fail deliveries.refused(refusal) }
 

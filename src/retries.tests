@@ -1,6 +1,7 @@
 import json
 import keys
 import random { Rng }
+import tasks
 import server/scenarios { TestClient, kill, start }
 import ./scenes {
   add_account, add_daily_stall, bill, count_cups, fire, given_up_by, office, owed_to, pass_days,
@@ -63,6 +64,26 @@ test "a decline and a firing that are repeated days later are done once for each
     }
 
     expect under("b", add_account("dev", "office")).post("/firings", `{"cups":500}`).status() == 201
+    expect in_stock() == 1000
+  })
+}
+
+test "firings that race, or lose their replies, keep their keys as long as any other" (
+  delays: [scenes.Delay; 3],
+) {
+  with_server(() => {
+    sent = ["a", "a", "b"]
+    _ = simulate(only: [:lost_reply], () => tasks.map_index(3, i => {
+      scenes.start_after(delays[i])
+      under(sent[i]).post("/firings", `{"cups":500}`)
+    }))
+
+    scenarios.wait(1m)
+    pass_days(29)
+    for key in sent {
+      expect under(key).post("/firings", `{"cups":500}`).status() == 201
+    }
+
     expect in_stock() == 1000
   })
 }

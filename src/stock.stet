@@ -9,6 +9,7 @@ import server/row
 import server/verbs { Verbs }
 import ./access { Office }
 import ./calendar
+import ./retries
 import ./stalls { Paging }
 import ./units { ManyCups }
 
@@ -36,6 +37,7 @@ data NewFiring is Json { cups: ManyCups }
 data Firing is Json, Row { id: Int, date: Date, cups: ManyCups }
 
 fn add_firing(office: Office, edit tx: Tx, new: NewFiring) -> Created<Firing> {
+  retries.keep_key_for_30_days(edit tx)
   add(edit tx, office, new.cups)
   Created(row.required(tx.execute_one<Firing>("""
     insert into {access.firings(office)} (date, cups) values ({calendar.today()}, {new.cups})
