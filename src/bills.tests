@@ -89,6 +89,35 @@ test "a delivery that's counted late goes on the next bill, and a skipped week k
   })
 }
 
+test "the reply lists the earlier weeks that sent cups and haven't been billed" {
+  with_server(() => {
+    ann = add_daily_stall("ann", 100, storage: 300)
+    _ = office().put("/stalls/1/price", `{"price":1}`)
+    for (day, cups, days_to_next) in [
+      (1, 100, 1),
+      (2, 100, 1),
+      (3, 100, 5),
+      (8, 0, 7),
+      (15, 200, 7),
+      (22, 100, 7),
+    ] {
+      _ = fire(cups)
+      expect send_today().int_at("sent") == cups
+      if cups > 0 { _ = count_cups(day, ann, sound: cups, broken: 0) }
+      pass_days(days_to_next)
+    }
+
+    for (monday, amount, unbilled) in [
+      (22, "100.00", `["2027-03-01","2027-03-15"]`),
+      (1, "300.00", "[]"),
+      (15, "200.00", "[]"),
+    ] {
+      billed = bill(monday)
+      expect billed.json_at("amount") == amount and billed.json_at("unbilled_weeks") == unbilled
+    }
+  })
+}
+
 test "three weeks that are counted together go on one bill for each stall" {
   with_server(() => {
     stalls = [add_daily_stall("ann", 100, storage: 300), add_daily_stall("bo", 100, storage: 300)]
