@@ -156,7 +156,9 @@ fn with_limits(limits: Limits, scene: fn()) {
 
 // Takes a step on both the server and the model.
 fn take_on_both(edit model: Model, callers: trade.Callers, step: Step) {
-  expect (step, trade.take_step(callers, model.today, step).status()) == (step, model.apply(step))
+  (reply, body) = (trade.take_step(callers, model.today, step), model.reply_to(step))
+  expect (step, reply.status()) == (step, model.apply(step))
+  if body is some(text) { expect (step, reply.body) == (step, text) }
 }
 
 test "a backlog that's over the limit is billed oldest first, until each delivery is on one bill" (

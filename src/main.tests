@@ -9,13 +9,14 @@ with scenarios, keys.Keys, keys.KeyChecks = scenes.fake_keys()
 
 const days = 24
 
-// A day's steps, each with the status that the model gave it.
+// A day's steps, each with the status and any body that the model gave it.
 // `given_up_moves` names those that changed the cups given up, other than by a decline.
-data Day { model: Model, steps: List<(Step, Int)> = [], given_up_moves: List<Text> = [] }
+data Day { model: Model, steps: List<(Step, Int, Text?)> = [], given_up_moves: List<Text> = [] }
 
 fn Day.add(edit self, step: Step) {
   given_up = [0, 1, 2].sum(stall => @model.given_up(stall))
-  @steps.push((step, @model.apply(step)))
+  body = @model.reply_to(step)
+  @steps.push((step, @model.apply(step), body))
   if [0, 1, 2].sum(stall => @model.given_up(stall)) == given_up { return }
   match step {
     :send(_) => @given_up_moves.push("cups given up above a limit")
@@ -79,8 +80,10 @@ test "the server agrees with a plain model" (seed: u64) {
   with_server(() => {
     callers = trade.add_callers()
     for today, day in random_days(seed) {
-      for (step, status) in day.steps {
-        expect (step, trade.take_step(callers, today, step).status()) == (step, status)
+      for (step, status, body) in day.steps {
+        reply = trade.take_step(callers, today, step)
+        expect (step, reply.status()) == (step, status)
+        if body is some(text) { expect (step, reply.body) == (step, text) }
       }
 
       // The office looks every other day, and the stalls take turns in between.
@@ -105,10 +108,11 @@ test "the random trade has the hard cases" {
   for seed in 0..20 {
     var last_billed = 0
     for day in random_days(u64(seed)) {
-      for i, (step, status) in day.steps {
+      for i, (step, status, body) in day.steps {
         match (step, status) {
           (:bill(monday), 201) => {
             if monday < last_billed { met.increment("a week billed out of order") }
+            if not (body else "").ends_with("[]}") { met.increment("a skipped week that's listed") }
             last_billed = monday
           }
           (:pause(_, first, some(last)), 204) if last > first + 1 => met.increment("a long pause")
@@ -163,7 +167,7 @@ test "the random trade has the hard cases" {
     }
   }
 
-  expect met.size == 29 and met.all((_, times) => times >= 3)
+  expect met.size == 30 and met.all((_, times) => times >= 3)
 }
 
 test "dates at the ends of the calendar are answered or refused, and never a server error" {

@@ -337,6 +337,41 @@ pub fn Model.renumber_bills(edit self, ids: [Int]) {
 
 // ## What the server should show
 
+// Returns the body of the reply that this step should get next, if it has one to compare.
+pub fn Model.reply_to(self, step: Step) -> Text? {
+  var after = copy self
+  if after.apply(step) >= 400 { return none }
+  match step {
+    :bill(monday) => after.billed_week_json(monday)
+    else => none
+  }
+}
+
+fn Model.billed_week_json(self, monday: Int) -> Text {
+  lines = @deliveries.filter(each => each.billed_in == monday)
+  credit = @credits.filter(cup => cup.billed_in == monday).sum(cup => cup.cents)
+  left =
+    @deliveries.filter(each => each.day < monday + 7 and each.sent() > 0 and each.billed is none)
+  var skipped = List<Date>(), awaiting_count = 0
+  for each in left {
+    own_monday = each.day - each.day % 7
+    if not @billed_weeks.has(own_monday) {
+      skipped.push_unique(date_of(own_monday))
+    } else if each.sound is none {
+      awaiting_count += 1
+    }
+  }
+
+  json.object()
+    .put("week", date_of(monday))
+    .put("bills", @bills.count(bill => bill.monday == monday))
+    .put("cups", lines.sum(each => each.paid_for()))
+    .put("amount", Money.units(lines.sum(each => each.paid_for() * each.cents) - credit))
+    .put("awaiting_count", awaiting_count)
+    .put("unbilled_weeks", skipped)
+    .finish()
+}
+
 // Returns some paths, each with the body that it should have for this stall, or else for the
 // office.
 pub fn Model.pages(self, viewer: Int?) -> List<(Text, Text)> {
