@@ -47,6 +47,10 @@ are fired, and 5 of those break, so 25 are owed.
    delivery that's counted too late for its week goes on the next bill. One billing takes all of its
    own week's deliveries, and **up to a million late ones,** oldest first. Any more wait for later bills.
 
+Weeks may be billed in any order, and a skipped week's deliveries wait for their own week's bill. So the
+reply to `POST /bills` has `unbilled_weeks`: the Mondays, oldest first, of the earlier weeks that haven't
+been billed and in which a round sent any cups. It's `[]` if there are none.
+
 Basic parts come first so that one huge order can't take a short firing. That doesn't guard
 against a mistyped pattern or storage, or a stall that inflates them.
 

@@ -30,7 +30,14 @@ pub data Limits { late: Int = 1_000_000, batch: Int = 40_000 }
 data Week is Json { week: Date }
 
 // `awaiting_count` is how many deliveries were left for a later bill, for want of a count.
-data BilledWeek is Json { week: Date, bills: Int, cups: Int, amount: Money, awaiting_count: Int }
+data BilledWeek is Json {
+  week: Date,
+  bills: Int,
+  cups: Int,
+  amount: Money,
+  awaiting_count: Int,
+  unbilled_weeks: List<Date>,
+}
 
 data Unbilled is Row { stall_id: Int, item: Item }
 data UnbilledCredit is Row { stall_id: Int, amount: Money }
@@ -106,7 +113,18 @@ fn bill_week(bookkeeper: Bookkeeper, edit tx: Tx, wanted: Week) -> Created<Bille
     cups: bills.sum(bill => bill.total.cups),
     amount: bills.sum(bill => bill.total.amount),
     awaiting_count: row.required(tx.one<Int>("select count(*) from {due} where awaits_count")),
+    unbilled_weeks: unbilled_weeks_before(edit tx, bookkeeper, week),
   })
+}
+
+// A week in which no cups were sent has nothing to charge for, so it's left out.
+fn unbilled_weeks_before(edit tx: Tx, bookkeeper: Bookkeeper, week: Date) -> List<Date> {
+  tx.all<Date>("""
+    select date_trunc('week', date::timestamp)::date as week
+    from {access.sent_dates(bookkeeper)} where date < {week} and cups > 0
+    except select week from {access.billed_weeks(bookkeeper)}
+    order by week
+    """)
 }
 
 data DeliveryKey is Row { date: Date, stall_id: Int }

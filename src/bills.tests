@@ -38,7 +38,7 @@ test "a week's bill has the sound cups, at the price of the day that they were s
 
     expect bill(2).status() == 400
     expect bea.post("/bills", `{"week":"2027-03-01"}`).body
-      == `{"week":"2027-03-01","bills":1,"cups":200,"amount":355.00,"awaiting_count":0}`
+      == `{"week":"2027-03-01","bills":1,"cups":200,"amount":355.00,"awaiting_count":0,"unbilled_weeks":[]}`
     expect bea.get("/bills?week=2027-03-01&stall_id=1").json_at("items")
       == `[{"id":1,"week":"2027-03-01","stall_id":1,"stall":"ann","cups":200,"credit":0.00,"amount":355.00}]`
     shown = ann.keeper.get("/bills/1")
@@ -78,7 +78,7 @@ test "a delivery that's counted late goes on the next bill, and a skipped week k
     ann = ann_on_monday()
     pass_days(7)
     expect bill(1).body
-      == `{"week":"2027-03-01","bills":0,"cups":0,"amount":0.00,"awaiting_count":1}`
+      == `{"week":"2027-03-01","bills":0,"cups":0,"amount":0.00,"awaiting_count":1,"unbilled_weeks":[]}`
     _ = send_today()
     _ = count_cups(1, ann, sound: 99, broken: 1)
     _ = count_cups(8, ann, sound: 98, broken: 2)
@@ -127,6 +127,7 @@ test "three weeks that are counted together go on one bill for each stall" {
       if day is 8 | 15 {
         billed = bill(day - 7)
         expect billed.int_at("bills") == 0 and billed.int_at("awaiting_count") == 2 * (day - 1)
+        expect billed.json_at("unbilled_weeks") == "[]"
       }
 
       _ = fire(200)
@@ -139,7 +140,7 @@ test "three weeks that are counted together go on one bill for each stall" {
     }
 
     expect bill(15).body
-      == `{"week":"2027-03-15","bills":2,"cups":4200,"amount":3150.00,"awaiting_count":0}`
+      == `{"week":"2027-03-15","bills":2,"cups":4200,"amount":3150.00,"awaiting_count":0,"unbilled_weeks":[]}`
     for id in [1, 2] {
       expect office().get("/bills/{id}").int_at("lines.size") == 21
     }
@@ -239,7 +240,7 @@ test "the bills are made while a carrier goes on counting" {
   test_db.run(main.main, database.Migrations.steps, inserts: [many_stalls], () => {
     _ = tasks.map_index(2, i => if i == 0 {
       expect office().post("/bills", `{"week":"2027-02-22"}`).body
-        == `{"week":"2027-02-22","bills":500,"cups":50000,"amount":50000.00,"awaiting_count":0}`
+        == `{"week":"2027-02-22","bills":500,"cups":50000,"amount":50000.00,"awaiting_count":0,"unbilled_weeks":[]}`
     } else {
       for _ in 0..300 {
         if office().get("/bills?limit=1").int_at("items.size") > 0 { break }

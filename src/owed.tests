@@ -248,7 +248,7 @@ test "a credit goes on the next bill, even with no delivery, and on no other" {
     _ = count_cups(1, ann, sound: 97, broken: 3)
     pass_days(7)
     expect bill(8).body
-      == `{"week":"2027-03-08","bills":1,"cups":0,"amount":-8.40,"awaiting_count":0}`
+      == `{"week":"2027-03-08","bills":1,"cups":0,"amount":-8.40,"awaiting_count":0,"unbilled_weeks":[]}`
 
     shown = ann.keeper.get("/bills/2")
     expect shown.json_at("bill")
