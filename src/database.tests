@@ -330,6 +330,26 @@ test "cups that the first release billed and owed can be settled, and its bill s
   })
 }
 
+test "the first release's round is recalled as though a stocktake had followed, and says so" {
+  sent: Sql = """
+    insert into stall (name, price, storage, monday) values ('ann', 1, 300, 100);
+    insert into firing (date, cups) values ('2027-03-01', 100);
+    insert into round values ('2027-03-01');
+    insert into delivery (date, stall_id, price, storage, ordered, share, free_makeup, chargeable_makeup)
+    values ('2027-03-01', 1, 1, 300, 100, 100, 0, 0)
+    """
+  test_db.run(main.main, Migrations.steps[..first_steps], inserts: [sent], () => {
+    recalled = scenes.recall_today()
+    expect recalled.status() == 200 and recalled.body == `{"cups":100,"restocked":false}`
+    expect scenes.in_stock() == 0
+
+    scenes.take_stock(100)
+    _ = send_today()
+    expect scenes.recall_today().body == `{"cups":100,"restocked":true}`
+    expect scenes.in_stock() == 100
+  })
+}
+
 test "the admin keeps no stored token, even from the first release" {
   tokens: Sql = """
     insert into account (name, role) values ('dev', 'office');

@@ -4,8 +4,8 @@ import random { Rng }
 import tasks
 import server/scenarios { TestClient, kill, start }
 import ./scenes {
-  add_account, add_daily_stall, bill, count_cups, fire, given_up_by, office, owed_to, pass_days,
-  send_today, with_server,
+  add_account, add_daily_stall, bill, count_cups, fire, given_up_by, in_stock, office, owed_to,
+  pass_days, send_today, with_server,
 }
 
 with scenarios, keys.Keys, keys.KeyChecks = scenes.fake_keys()
@@ -14,7 +14,6 @@ fn under(key: Str, client: TestClient = office()) -> TestClient {
   client.with_header("idempotency-key", key)
 }
 
-fn in_stock() -> Int { office().get("/stock").int_at("cups") }
 fn credited() -> Int { office().get("/owed").int_at("items.0.credited") }
 
 test "a credit that's repeated days or weeks later is only given once" {

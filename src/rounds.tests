@@ -2,8 +2,8 @@ import keys
 import tasks
 import server/scenarios
 import ./scenes {
-  add_daily_stall, fire, office, owed_to, pass_days, send_today, stock_after_recall, take_stock,
-  with_server,
+  add_daily_stall, fire, in_stock, office, owed_to, pass_days, recall_today, send_today,
+  stock_after_recall, take_stock, with_server,
 }
 
 with scenarios, keys.Keys, keys.KeyChecks = scenes.fake_keys()
@@ -180,5 +180,22 @@ test "a recall ignores a stocktake from before its round, but not a later one th
     expect send_today().int_at("left_in_stock") == 90
     take_stock(90)
     expect stock_after_recall() == 90
+  })
+}
+
+test "a recall says whether its cups went back in the stock" {
+  with_server(() => {
+    _ = add_daily_stall("ann", 100, storage: 300)
+    _ = fire(100)
+    _ = send_today()
+    first = recall_today()
+    expect first.status() == 200 and first.body == `{"cups":100,"restocked":true}`
+    expect in_stock() == 100
+
+    _ = send_today()
+    take_stock(0)
+    second = recall_today()
+    expect second.status() == 200 and second.body == `{"cups":100,"restocked":false}`
+    expect in_stock() == 0 and recall_today().status() == 404
   })
 }

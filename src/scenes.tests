@@ -79,10 +79,13 @@ pub fn send_today() -> Reply {
   office().post("/rounds", json.object().put("date", today()).finish())
 }
 
+pub fn recall_today() -> Reply { office().delete("/rounds/{today()}") }
+pub fn in_stock() -> Int { office().get("/stock").int_at("cups") }
+
 // Recalls today's round, and returns the stock that it leaves.
 pub fn stock_after_recall() -> Int {
-  expect office().delete("/rounds/{today()}").status() == 204
-  office().get("/stock").int_at("cups")
+  expect recall_today().status() == 204
+  in_stock()
 }
 
 // The free and the chargeable cups that a stall is told it's owed.
