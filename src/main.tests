@@ -116,9 +116,9 @@ test "the random trade has the hard cases" {
             last_billed = monday
           }
           (:pause(_, first, some(last)), 204) if last > first + 1 => met.increment("a long pause")
-          (:recall, 204) if day.steps[i - 1].0 is :take_stock(_) =>
+          (:recall, 200) if day.steps[i - 1].0 is :take_stock(_) =>
             met.increment("a recall after a stocktake")
-          (:recall, 204) => met.increment("a recall")
+          (:recall, 200) => met.increment("a recall")
           (:recall, 409) => met.increment("a refused recall")
           (:count(_, sent_on, _, _, by), _) if day.model.today - sent_on > 14 =>
             met.increment("an old delivery's count by the {by.name}, with {status}")

@@ -278,7 +278,7 @@ fn Model.recall(edit self) -> Int {
   if not @is_stock_taken_since_round { @in_stock += recalled.sum(each => each.sent()) }
   @deliveries.retain(each => each.day != today)
   @rounds.retain(day => day != today)
-  204
+  200
 }
 
 fn Model.credit(edit self, stall: Int, cups: Int) -> Int {
@@ -343,6 +343,10 @@ pub fn Model.reply_to(self, step: Step) -> Text? {
   if after.apply(step) >= 400 { return none }
   match step {
     :bill(monday) => after.billed_week_json(monday)
+    :recall => json.object()
+      .put("cups", @deliveries.filter(each => each.day == @today).sum(each => each.sent()))
+      .put("restocked", not @is_stock_taken_since_round)
+      .finish()
     else => none
   }
 }

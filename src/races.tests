@@ -1,9 +1,9 @@
-// Sends three random steps at once, over and over. Their statuses, and what the server then shows,
+// Sends three random steps at once, over and over. Their replies, and what the server then shows,
 // have to be what the plain model gives for some order of the three.
 import keys
 import random { Rng }
 import tasks
-import server/scenarios
+import server/scenarios { Reply }
 import ./model { Model, Step }
 import ./scenes { office, with_server }
 import ./trade { any_bill, any_correction, any_count, any_order, any_round, any_settlement }
@@ -26,13 +26,19 @@ fn any_step(edit rng: Rng, model: Model) -> Step {
   }
 }
 
-// Returns what the model could be after these steps, if they're to get these statuses.
-fn explanations(before: [Model], steps: [Step], statuses: [Int]) -> List<Model> {
+// Takes the step, and returns whether the model would give this reply.
+fn agrees(edit model: Model, step: Step, reply: Reply) -> Bool {
+  body = model.reply_to(step)
+  model.apply(step) == reply.status() and (body is none or body == reply.body)
+}
+
+// Returns what the model could be after these steps, if they're to get these replies.
+fn explanations(before: [Model], steps: [Step], replies: [Reply]) -> List<Model> {
   var found = List<Model>()
   for each in before {
     for order in orders {
       var after = copy each
-      if order.all(i => after.apply(steps[i]) == statuses[i]) { found.push_unique(after) }
+      if order.all(i => agrees(edit after, steps[i], replies[i])) { found.push_unique(after) }
     }
   }
 
@@ -74,8 +80,9 @@ test "steps that race have the effect of some order of them" (seed: u64) {
         var steps = List.filled_by(3, _ => any_step(edit rng, possible[0]))
         if race == 0 { steps[0] = any_round(edit rng, possible[0]) }
         if race == 1 and today >= 7 { steps[0] = :bill(today / 7 * 7 - 7) }
-        statuses = tasks.map(steps, step => trade.take_step(callers, today, step).status())
-        possible = explanations(possible, steps, statuses)
+        replies = tasks.map(steps, step => trade.take_step(callers, today, step))
+        possible = explanations(possible, steps, replies)
+        statuses = replies.map(reply => reply.status())
         expect (steps, statuses, possible.is_empty()) == (steps, statuses, false)
 
         keep_those_shown(edit possible)

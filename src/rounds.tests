@@ -144,7 +144,7 @@ test "recalling a round puts back its cups and what was owed, so that it can be 
     for cups in [30, 100] {
       _ = fire(cups)
       _ = send_today()
-      expect office().delete("/rounds/2027-03-02").status() == 204
+      expect office().delete("/rounds/2027-03-02").status() == 200
       expect owed_to(ann) == (0, 100)
     }
 

@@ -84,7 +84,7 @@ pub fn in_stock() -> Int { office().get("/stock").int_at("cups") }
 
 // Recalls today's round, and returns the stock that it leaves.
 pub fn stock_after_recall() -> Int {
-  expect recall_today().status() == 204
+  expect recall_today().status() == 200
   in_stock()
 }
 

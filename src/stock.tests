@@ -1,7 +1,7 @@
 import keys
 import tasks
 import server/scenarios
-import ./scenes { fire, office, with_server }
+import ./scenes { fire, in_stock, office, with_server }
 
 with scenarios, keys.Keys, keys.KeyChecks = scenes.fake_keys()
 
@@ -50,7 +50,14 @@ test "after a recall, the stock has each cup once, unless a stocktake missed it"
           on_carts = scenes.send_today().int_at("sent")
           expect on_carts == min(fired - missed, 100)
         } else {
-          expect scenes.stock_after_recall() == fired - missed
+          (before, recalled) = (in_stock(), scenes.recall_today())
+          expect recalled.status() == 200 and in_stock() == fired - missed
+
+          // The reply has the round's cups, and says truly whether the stock gained them.
+          cups = recalled.int_at("cups")
+          expect on_carts == cups
+          expect in_stock() - before
+            == if recalled.json_at("restocked") == "true" { cups } else { 0 }
           on_carts = none
         }
       }

@@ -90,7 +90,7 @@ with served.copies(1):
     call("POST", "/firings", {"cups": STALLS * 50}, 201)
     with others_writing():
         assert timed_call("POST", "/rounds", {"date": today}, 201)["sent"] == STALLS * 50
-        timed_call("DELETE", f"/rounds/{today}", None, 204)
+        timed_call("DELETE", f"/rounds/{today}", None, 200)
         billed = timed_call("POST", "/bills", {"week": last_week}, 201)
         assert (billed["bills"], billed["amount"]) == (STALLS, STALLS * 700)
         assert timed_call("POST", "/rounds", {"date": today}, 201)["sent"] == STALLS * 50

@@ -52,7 +52,7 @@ def check():
     assert len(call("GET", f"/order-lines/{today}")["lines"]) == STALLS
     assert [line["chargeable"] for line in call("GET", "/owed")["items"][:2]] == [CUPS - 1, CUPS]
     assert len(call("GET", "/deliveries?awaits_count=true")["items"]) == 500
-    call("DELETE", f"/rounds/{today}", status=204)
+    assert call("DELETE", f"/rounds/{today}") == {"cups": wanted // 2 + 1, "restocked": True}
     assert call("GET", "/stock")["cups"] == wanted // 2 + 1
 
     # Half of each order is excess, so that round cut the excesses. This one cuts the basic parts.
@@ -60,7 +60,7 @@ def check():
     shares = [line["share"] for line in call("GET", f"/deliveries?date={today}")["items"][:2]]
     assert shares == [CUPS // 2 + 1, CUPS // 2]
     call("PUT", "/stock", {"cups": wanted // 2}, 204)
-    call("DELETE", f"/rounds/{today}", status=204)
+    assert call("DELETE", f"/rounds/{today}") == {"cups": wanted // 4 + 1, "restocked": False}
     assert call("GET", "/stock")["cups"] == wanted // 2
 
     for price in [0, PRICE]:
@@ -103,7 +103,7 @@ def check_giving_up():
         """)
     call("POST", "/rounds", {"date": today, "at_most": 0}, 201)
     call("POST", "/stalls/1/declines", {"cups": 3 * CUPS}, 204)
-    call("DELETE", f"/rounds/{today}", status=204)
+    assert call("DELETE", f"/rounds/{today}") == {"cups": 0, "restocked": True}
     owed = [(line["chargeable"], line["given_up"]) for line in call("GET", "/owed")["items"][:2]]
     assert owed == [(0, 2 * CUPS), (CUPS, CUPS)]
 

@@ -95,7 +95,7 @@ def race_rounds_with_changes():
         firing = ("POST", "/firings", {"cups": 10})
         repeated = (*firing, {"Idempotency-Key": f"firing-{n}"})
         statuses = race(recall, recall, repeated, repeated, firing)
-        assert sorted(statuses[:2]) == [204, 404] and set(statuses[2:]) == {201}, statuses
+        assert sorted(statuses[:2]) == [200, 404] and set(statuses[2:]) == {201}, statuses
         assert (get("/stock")["cups"], owed()) == (20 * n, owed_before)
 
 
@@ -109,7 +109,7 @@ def race_a_recall_with_counts():
         assert race(("POST", "/rounds", {"date": today})) == [201]
         counts = [count(today, stall, 45, 5) for stall in STALLS[:2]]
         recalled, *counted = race(("DELETE", f"/rounds/{today}"), *counts, head_start=n / 4000)
-        assert (recalled, counted) in [(204, [404, 404]), (409, [204, 204])], (recalled, counted)
+        assert (recalled, counted) in [(200, [404, 404]), (409, [204, 204])], (recalled, counted)
         check_books()
         if recalled == 409:
             return
