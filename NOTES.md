@@ -29,6 +29,7 @@
 14. My bill never changes once it's made, and nor does the price of any delivery on it.
 15. However late my deliveries are counted, they can be billed, and each only once.
 16. A credit, a decline or a firing that's repeated under its key within 30 days is done only once.
+17. A recall's reply says truly whether its cups went back in the stock.
 
 ## Other rules
 - There's one kind of cup, with a price for each stall.
@@ -69,6 +70,7 @@
 - A bill for no cups closes a delivery to carriers as any other does. A count that's negative or over
   two million isn't well formed, so it gets 400 even then.
 - A delivery that's waiting for its count is neither billed nor made up.
+- The recall of a round with no cups has `restocked` true too, unless a stocktake followed it.
 - Cups that a carrier brings back only return to the stock by a stocktake.
 - A stocktake may find more cups than were fired. It's believed, and rule 6 counts those as fired.
 - Any carrier sees any delivery, with the cups that it was billed for, but no prices, amounts or credits.

@@ -56,7 +56,11 @@ against a mistyped pattern or storage, or a stall that inflates them.
 
 A round that was sent too soon can be recalled, which puts its cups back in the stock. But if any
 stocktake was entered after it was sent, even one that found no difference, the recall leaves the stock
-as it is. **Take stock again when that round's carts come back.**
+as it is. The reply has the `cups` that the round had sent, and `restocked`, which says whether they went
+back in the stock. **If it's false, take stock again when that round's carts come back.**
+
+The first release (2fa0106) kept no record of stocktakes. So a round that it sent is recalled as though a
+stocktake had followed, with `restocked` false.
 
 ## Settling cups owed without a delivery
 **Chargeable cups can be given up.** A stall declines some, and is then neither sent nor billed for them.
@@ -196,7 +200,8 @@ would get 500 and save nothing:
 ### Only tested
 - Finding a date's pause, change and extra, and that a change leaves the pattern alone.
 - That a round is given the right stock, orders, patterns, storage and prices, and who gets an odd cup.
-- Whether a stocktake came after a round, and so whether its recall puts the cups back in the stock.
+- Whether a stocktake came after a round, and so whether its recall puts the cups back in the stock and
+  says that it did.
 - That a count is given the right caller's role and the right age of its delivery.
 - That a round applies each ordering stall's carry-over limit before it's shared.
 - That a credit is given the stall's deliveries latest first, and goes on the very next bill.

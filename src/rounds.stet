@@ -91,8 +91,12 @@ fn send_round(office: Office, edit tx: Tx, new: NewRound) -> Created<Round> {
 
 data SentDelivery is Row { stall_id: Int, owed: Owed, delivery: Delivery }
 
+// `cups` are those that the round had sent. If they weren't `restocked`, stock has to be taken
+// again.
+data Recalled is Json { cups: Int, restocked: Bool }
+
 // Undoes a round that was sent too soon, as before the day's firing was entered.
-fn recall_round(office: Office, edit tx: Tx, date: Date) {
+fn recall_round(office: Office, edit tx: Tx, date: Date) -> Recalled {
   if not is_sent(edit tx, office, date) { fail error.not_found() }
   check_is_today(date)
 
@@ -109,14 +113,16 @@ fn recall_round(office: Office, edit tx: Tx, date: Date) {
   }
 
   // Nobody can tell whether a later stocktake counted these cups, so its count is left to stand.
-  if not has_later_stocktake(edit tx, office, date) {
-    stock.add(edit tx, office, rows.sum(each => each.delivery.load.total()))
-  }
+  cups = rows.sum(each => each.delivery.load.total())
+  restocked = not has_later_stocktake(edit tx, office, date)
+  if restocked { stock.add(edit tx, office, cups) }
 
   tx.execute("delete from {in_round}")
   tx.must_change("delete from {access.rounds(office)} where date = {date}")
+  Recalled { cups, restocked }
 }
 
+// It's true of the first release's rounds, which the migration `create_stocktake` follows with one.
 fn has_later_stocktake(edit tx: Tx, office: Office, date: Date) -> Bool {
   tx.one<Int>("""
     select id from {access.past_stocktakes(office)}
