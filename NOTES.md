@@ -1,11 +1,7 @@
 # Notes
 
 ## Open questions
-- **Should a price correction put right a delivery that's already on a bill?** The ticket says that it
-  reaches every delivery from its date on, and doesn't mention bills. But a bill never changes, and rule
-  10 credits cups at their billed price. So for now a billed delivery keeps its price, the others are
-  corrected, and the reply says how many were left. The service has no way to refund or charge the
-  difference. That would take a new kind of line on a later bill.
+None.
 
 ## Rules that must always hold
 1. A change for one date overrides my weekly pattern on that date, and leaves the pattern as it was.
