@@ -80,7 +80,8 @@ pub fn serve(bill_limits: bills.Limits) {
   var opened = db.open_from_settings(db.all_serializable())
 
   // A round or a week's bills conflicts with almost any write, so the others have to wait while it
-  // runs. The largest takes a few seconds. A write can wait for half of its own limit of 30 s.
+  // runs. The largest takes a few seconds, unless it has a backlog of late counts. A write can wait
+  // for half of its own limit of 30 s.
   opened.max_write_pause = 15s
   opened.migrate<database.Migrations>()
 
