@@ -9,7 +9,7 @@ import ./main
 import ./model { Model, Step }
 import ./scenes {
   TestStall, add_account, add_daily_stall, bill, count_cups, fire, office, owed_to, pass_days,
-  send_today, with_server,
+  send_today, stall_paying, with_server,
 }
 import ./trade
 
@@ -27,7 +27,7 @@ test "a week's bill has the sound cups, at the price of the day that they were s
   with_server(() => {
     (ann, bea) = (ann_on_monday(), add_account("bea", "bookkeeper"))
     _ = count_cups(1, ann, sound: 90, broken: 10)
-    _ = office().put("/stalls/1/price", `{"price":2}`)
+    _ = scenes.set_price(ann, 2)
     pass_days(6)
     _ = send_today()
     _ = count_cups(7, ann, sound: 110, broken: 0)
@@ -91,8 +91,7 @@ test "a delivery that's counted late goes on the next bill, and a skipped week k
 
 test "the reply lists the earlier weeks that sent cups and haven't been billed" {
   with_server(() => {
-    ann = add_daily_stall("ann", 100, storage: 300)
-    _ = office().put("/stalls/1/price", `{"price":1}`)
+    ann = stall_paying(1)
     for (day, cups, days_to_next) in [
       (1, 100, 1),
       (2, 100, 1),
@@ -120,9 +119,7 @@ test "the reply lists the earlier weeks that sent cups and haven't been billed" 
 
 test "three weeks that are counted together go on one bill for each stall" {
   with_server(() => {
-    stalls = [add_daily_stall("ann", 100, storage: 300), add_daily_stall("bo", 100, storage: 300)]
-    _ = office().put("/stalls/1/price", `{"price":1}`)
-    _ = office().put("/stalls/2/price", `{"price":0.5}`)
+    stalls = [stall_paying(1), stall_paying(0.50, "bo")]
     for day in 1..=21 {
       if day is 8 | 15 {
         billed = bill(day - 7)

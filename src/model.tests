@@ -41,7 +41,7 @@ pub fn date_of(day: Int) -> Date {
   Date { year: 2027, month: 3, day: 1 }.plus_days(day) else panic("it's within a year")
 }
 
-pub type Money = Decimal(2)
+type Money = Decimal(2)
 
 data Stall {
   pattern: List<Int> = [0, 0, 0, 0, 0, 0, 0],

@@ -3,7 +3,7 @@ import tasks
 import server/scenarios
 import ./scenes {
   TestStall, add_account, add_daily_stall, bill, count_cups, fire, given_up_by, office, owed_to,
-  pass_days, send_today, stock_after_recall, with_server,
+  pass_days, send_today, set_price, stock_after_recall, with_server,
 }
 
 with scenarios, keys.Keys, keys.KeyChecks = scenes.fake_keys()
@@ -156,17 +156,14 @@ fn free_and_credited(stall: TestStall) -> (Int, Int) {
   (owed_to(stall).0, stall.keeper.get("/owed").int_at("items.0.credited"))
 }
 
-fn set_price(price: Str) {
-  expect office().put("/stalls/1/price", "\{\"price\":{price}}").status() == 204
-}
-
 // Ann was billed for 100 cups at 0.80 and 100 at 1.00, and has left. 10 and 6 turned out broken.
 fn ann_after_leaving() -> TestStall {
   ann = add_daily_stall("ann", 100, storage: 100)
   _ = ann.keeper.put("/stalls/1/pauses/2027-03-03", `{}`)
   _ = fire(200)
-  for (day, price) in [(1, "0.80"), (2, "1.00")] {
-    set_price(price)
+  prices: List<(Int, Money)> = [(1, 0.80), (2, 1.00)]
+  for (day, price) in prices {
+    _ = set_price(ann, price)
     _ = send_today()
     _ = count_cups(day, ann, sound: 100, broken: 0)
     pass_days(1)
@@ -176,7 +173,7 @@ fn ann_after_leaving() -> TestStall {
   expect bill(1).json_at("amount") == "180.00"
   _ = count_cups(1, ann, sound: 90, broken: 10)
   _ = count_cups(2, ann, sound: 94, broken: 6)
-  set_price("2.00")
+  _ = set_price(ann, 2.00)
   ann
 }
 
@@ -268,7 +265,7 @@ test "a credit goes on the next bill, even with no delivery, and on no other" {
 test "free cups outlast a limit of 0, and what doesn't fit is credited off the week's bill" {
   with_server(() => {
     ann = add_daily_stall("ann", 100, storage: 104)
-    set_price("1.00")
+    _ = set_price(ann, 1.00)
     _ = ann.keeper.put("/stalls/1/carry-over", `{"cups":0}`)
     _ = fire(1000)
     _ = send_today()
@@ -313,7 +310,7 @@ test "an earlier week's bill takes the credits, with one line for each delivery"
 test "a credit of cups that cost nothing still gets its bill" {
   with_server(() => {
     ann = add_daily_stall("ann", 100)
-    set_price("0")
+    _ = set_price(ann, 0)
     _ = fire(100)
     _ = send_today()
     _ = count_cups(1, ann, sound: 100, broken: 0)

@@ -65,10 +65,6 @@ fn trade_for_a_week(ann: TestStall, bo: TestStall, anns_cups: Int) -> Reply {
   scenes.send_today()
 }
 
-fn lower_price(stall: TestStall) -> Reply {
-  office().put("/stalls/{stall.id}/price", `{"price":0.85}`)
-}
-
 const lists: List<Text> = [
   "/order-lines/2027-03-01", "/deliveries?stall_id=1", "/deliveries?limit=1", "/owed?limit=1",
   "/bills?stall_id=1", "/bills?limit=1", "/bills/1", "/bills/2",
@@ -83,7 +79,7 @@ test "no other stall can tell what a stall was sent, is owed or was billed" {
       outsiders: [bo.keeper],
       () => trade_for_a_week(ann, bo, anns_cups: 50),
       () => {
-        _ = lower_price(ann)
+        _ = scenes.set_price(ann, 0.85)
         trade_for_a_week(ann, bo, anns_cups: 200)
       },
     )
@@ -97,7 +93,7 @@ test "no carrier can tell what a stall pays" {
   two_worlds.run(with_server, worlds => {
     (ann, bo) = (scenes.add_stall("ann"), add_daily_stall("bo", 100))
     cal = add_account("cal", "carrier")
-    _ = worlds.secretly(owner: ann.keeper, outsiders: [cal], () => lower_price(ann))
+    _ = worlds.secretly(owner: ann.keeper, outsiders: [cal], () => scenes.set_price(ann, 0.85))
     _ = trade_for_a_week(ann, bo, anns_cups: 50)
     _ = worlds.secretly(owner: ann.keeper, outsiders: [cal], () => {
       scenes.correct_price(ann, 2, from: "2027-03-01")

@@ -73,6 +73,19 @@ pub fn add_daily_stall(name: Str, cups: Int, storage: Int = 500) -> TestStall {
   stall
 }
 
+pub fn set_price(stall: TestStall, price: Money) -> Reply {
+  reply = office().put("/stalls/{stall.id}/price", json.object().put("price", price).finish())
+  expect reply.status() == 204
+  reply
+}
+
+// Adds a stall that orders 100 cups a day and can store 300.
+pub fn stall_paying(price: Money, name: Str = "ann") -> TestStall {
+  stall = add_daily_stall(name, 100, storage: 300)
+  _ = set_price(stall, price)
+  stall
+}
+
 pub fn today() -> time.Date { time.date(Clock.now()) }
 
 pub fn send_today() -> Reply {
@@ -110,6 +123,8 @@ pub fn correct_price(stall: TestStall, price: Money, from: Str) -> Reply {
 }
 
 pub fn march(day_of_month: Int) -> Text { "2027-03-{day_of_month.zero_pad(2)}" }
+
+pub fn go_to_march(day_of_month: Int) { pass_days(day_of_month - today().day) }
 
 pub fn count_cups(day_of_march: Int, stall: TestStall, sound: Int, broken: Int) -> Reply {
   body = json.object().put("sound", sound).put("broken", broken).finish()

@@ -2,8 +2,8 @@ import keys
 import tasks
 import server/scenarios
 import ./scenes {
-  TestStall, add_account, add_stall, bill, count_cups, fire, march, office, pass_days, send_today,
-  with_server,
+  TestStall, add_account, add_stall, bill, count_cups, fire, go_to_march, march, office, send_today,
+  stall_paying, with_server,
 }
 
 with scenarios, keys.Keys, keys.KeyChecks = scenes.fake_keys()
@@ -68,17 +68,6 @@ test "a stall sets and removes its carry-over limit" {
 
 // ## Price corrections
 
-fn put_price(stall: TestStall, price: Price) {
-  body = json.object().put("price", price).finish()
-  expect office().put("/stalls/{stall.id}/price", body).status() == 204
-}
-
-fn stall_paying(price: Price, name: Str = "ann") -> TestStall {
-  stall = scenes.add_daily_stall(name, 100, storage: 300)
-  put_price(stall, price)
-  stall
-}
-
 // Sends today's round with plenty of cups, and counts them all as sound.
 fn deliver() {
   _ = fire(1000)
@@ -90,8 +79,6 @@ fn deliver() {
     expect office().put(path, count).status() == 204
   }
 }
-
-fn go_to_march(day_of_month: Int) { pass_days(day_of_month - scenes.today().day) }
 
 fn deliver_on(days_of_march: [Int]) {
   for day in days_of_march {
@@ -169,7 +156,7 @@ test "a paused stall is corrected from before it began, and another stall isn't 
   with_server(() => {
     (ann, bo) = (stall_paying(1), stall_paying(1, "bo"))
     deliver_on([1])
-    put_price(ann, 0.90)
+    _ = scenes.set_price(ann, 0.90)
     deliver_on([2])
     go_to_march(3)
     expect ann.keeper.put("/stalls/1/pauses/2027-03-03", `{}`).status() == 204

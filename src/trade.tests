@@ -2,8 +2,9 @@
 import json
 import random { Rng }
 import server/scenarios { Reply, TestClient }
-import ./model { Kind, Model, Money, Step, date_of }
+import ./model { Kind, Model, Step, date_of }
 import ./scenes { TestStall, office }
+import ./units { Money }
 
 // ## Random steps
 
@@ -89,10 +90,7 @@ pub fn take_step(callers: Callers, today: Int, step: Step) -> Reply {
   stalls = callers.stalls
   match step {
     :set_pattern(stall, cups) => stalls[stall].put("pattern", model.pattern_json(cups))
-    :set_price(stall, cents) => office().put(
-      "/stalls/{stalls[stall].id}/price",
-      json.object().put("price", Money.units(cents)).finish(),
-    )
+    :set_price(stall, cents) => scenes.set_price(stalls[stall], Money.units(cents))
     :correct_price(stall, cents, from) => office().post(
       "/stalls/{stalls[stall].id}/price-corrections",
       json.object().put("price", Money.units(cents)).put("from", date_of(from)).finish(),
