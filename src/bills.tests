@@ -8,8 +8,8 @@ import ./database
 import ./main
 import ./model { Model, Step }
 import ./scenes {
-  TestStall, add_account, add_daily_stall, bill, count_cups, fire, office, owed_to, pass_days,
-  send_today, stall_paying, with_server,
+  TestStall, add_account, add_daily_stall, bill, count_cups, fire, go_to_march, office, owed_to,
+  pass_days, send_today, stall_paying, with_server,
 }
 import ./trade
 
@@ -141,6 +141,33 @@ test "three weeks that are counted together go on one bill for each stall" {
     for id in [1, 2] {
       expect office().get("/bills/{id}").int_at("lines.size") == 21
     }
+  })
+}
+
+test "one billing has a late count, a credit, a missing count and a skipped week" {
+  with_server(() => {
+    ann = stall_paying(1)
+    for day in [1, 2, 3, 8, 15] {
+      go_to_march(day)
+      _ = fire(100)
+      expect send_today().int_at("sent") == 100
+      if day is 1 | 8 | 15 { _ = count_cups(day, ann, sound: 100, broken: 0) }
+      if day == 8 { expect bill(1).json_at("amount") == "100.00" }
+    }
+
+    _ = count_cups(2, ann, sound: 100, broken: 0)
+    _ = count_cups(1, ann, sound: 90, broken: 10)
+    _ = scenes.credit(ann, 10)
+    go_to_march(22)
+    expect bill(15).body
+      == `{"week":"2027-03-15","bills":1,"cups":200,"amount":190.00,"awaiting_count":1,"unbilled_weeks":["2027-03-08"]}`
+
+    shown = ann.keeper.get("/bills/2")
+    expect shown.int_at("lines.size") == 2
+    expect shown.text_at("lines.0.date") == "2027-03-02"
+    expect shown.text_at("lines.1.date") == "2027-03-15"
+    expect shown.json_at("credits")
+      == `[{"date":"2027-03-01","cups":10,"price":1.00,"amount":10.00}]`
   })
 }
 

@@ -47,6 +47,22 @@ test "a change is for today or the next five years" {
   })
 }
 
+test "a change or a pause can be 1,830 days ahead, and a past date with no round has no lines" {
+  with_server(() => {
+    ann = scenes.stall_paying(1).keeper
+    expect ann.put("/stalls/1/changes/2032-03-04", `{"cups":1}`).status() == 204
+    for refused in [
+      ann.put("/stalls/1/changes/2032-03-05", `{"cups":1}`),
+      ann.put("/stalls/1/pauses/2032-03-05", `{}`),
+    ] {
+      expect refused.status() == 400 and refused.text_at("code") == "date_too_far"
+    }
+
+    passed = ann.get("/order-lines/2027-02-28")
+    expect passed.status() == 409 and passed.text_at("code") == "date_passed"
+  })
+}
+
 test "today is the cooperative's own" {
   // It's still 23:00 on Sunday there.
   scenes.with_server_in("Pacific/Honolulu", () => {

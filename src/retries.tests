@@ -67,6 +67,32 @@ test "a decline and a firing that are repeated days later are done once for each
   })
 }
 
+test "a recall that's repeated leaves the round that was sent since" {
+  with_server(() => {
+    _ = scenes.stall_paying(1)
+    _ = fire(100)
+    _ = send_today()
+    first = under("a").delete("/rounds/2027-03-01")
+    expect first.status() == 200 and first.body == `{"cups":100,"restocked":true}`
+
+    expect send_today().int_at("sent") == 100
+    repeated = under("a").delete("/rounds/2027-03-01")
+    expect repeated.status() == 200 and repeated.body == first.body
+    expect in_stock() == 0 and office().get("/deliveries").int_at("items.size") == 1
+  })
+}
+
+test "a request for a token ignores its key, and ends the last token" {
+  with_server(() => {
+    id = office().post("/accounts", `{"name":"cal","role":"carrier"}`).int_at("id")
+    replies = List.filled_by(2, _ => under("a").post("/accounts/{id}/token", ""))
+    expect replies.map(reply => reply.status()) == [201, 201]
+
+    holders = replies.map(reply => scenes.with_token("cal", reply.text_at("token")))
+    expect holders.map(holder => holder.get("/deliveries").status()) == [401, 200]
+  })
+}
+
 test "firings that race, or lose their replies, keep their keys as long as any other" (
   delays: [scenes.Delay; 3],
 ) {

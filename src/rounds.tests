@@ -155,6 +155,26 @@ test "recalling a round puts back its cups and what was owed, so that it can be 
   })
 }
 
+test "a round can't be recalled once a raised count has cancelled its shortage" {
+  with_server(() => {
+    ann = scenes.stall_paying(1)
+    for (day, sent, sound) in [(1, 100, 10), (2, 190, 190)] {
+      _ = fire(sent)
+      expect send_today().int_at("sent") == sent
+      _ = scenes.count_cups(day, ann, sound, broken: 0)
+      pass_days(1)
+    }
+
+    expect send_today().int_at("sent") == 0
+    _ = scenes.count_cups(1, ann, sound: 100, broken: 0)
+    expect owed_to(ann) == (0, 10)
+
+    refused = recall_today()
+    expect refused.status() == 409 and refused.text_at("code") == "already_made_up"
+    expect owed_to(ann) == (0, 10)
+  })
+}
+
 test "cups that a stocktake found in the yard aren't added again when their round is recalled" {
   with_server(() => {
     ann = add_daily_stall("ann", 100, storage: 300)

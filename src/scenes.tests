@@ -32,7 +32,7 @@ pub type Delay = Int where 0 <= it <= 150
 
 pub fn start_after(delay: Delay) { _ = tasks.sleep(1ms * delay) }
 
-fn with_token(name: Str, token: Str) -> TestClient {
+pub fn with_token(name: Str, token: Str) -> TestClient {
   as_user(name).with_header("authorization", "Bearer {token}")
 }
 

@@ -19,6 +19,20 @@ test "firings add to the stock, and a stocktake replaces it" {
   })
 }
 
+test "firings are listed latest first, up to 500 at a time" {
+  with_server(() => {
+    for cups in [10, 20, 30] { _ = fire(cups) }
+    first = office().get("/firings?limit=2")
+    expect first.json_at("items")
+      == `[{"id":3,"date":"2027-03-01","cups":30},{"id":2,"date":"2027-03-01","cups":20}]`
+    expect office().get("/firings?limit=2&after={first.text_at("next")}").body
+      == `{"items":[{"id":1,"date":"2027-03-01","cups":10}]}`
+
+    expect [0, 500, 501].map(limit => office().get("/firings?limit={limit}").status())
+      == [400, 200, 400]
+  })
+}
+
 test "a firing that's sent again under its key is added once, even if a reply is lost" {
   with_server(() => {
     retrying = office().with_header("idempotency-key", "k")
