@@ -8,7 +8,7 @@ import server/db { Page, Tx }
 import server/http { Created }
 import server/row
 import server/verbs { Verbs }
-import ./access { Bookkeeper, Deliveries, Reader }
+import ./access { Bills, Bookkeeper, Credits, Deliveries, Reader }
 import ./billing { Item, Total }
 import ./calendar
 import ./stalls { Paging }
@@ -24,10 +24,189 @@ pub fn add_routes(edit router: http.Router<Text>) {
 // ## Making the bills
 
 // Late counts can pile up without end, but a request's time and memory can't. So a billing takes no
-// more than `late` of those deliveries, and reads about `batch` deliveries at a time.
-pub data Limits { late: Int = 1_000_000, batch: Int = 40_000 }
+// more than `max_late` of those deliveries, and reads about `per_read` deliveries at a time.
+pub data Limits { max_late: Int = 1_000_000, per_read: Int = 40_000 }
 
 data Week is Json { week: Date }
+
+fn bill_week(bookkeeper: Bookkeeper, edit tx: Tx, wanted: Week) -> Created<BilledWeek> {
+  week = wanted.week
+  check_can_bill(week)
+  record_week(edit tx, bookkeeper, week)
+
+  limits = settings.Given<Limits>.get()
+  deliveries = choose_deliveries(edit tx, bookkeeper, week, limits.max_late)
+  charges = add_up(edit tx, deliveries, limits.per_read)
+  bills = new_bills(week, charges.totals, credit_amounts(edit tx, bookkeeper))
+
+  _ = tx.insert_all(access.bills(bookkeeper), bills)
+  mark_deliveries(edit tx, bookkeeper, week, charges.marks)
+  mark_credits(edit tx, bookkeeper, week)
+  Created(summarize(edit tx, bookkeeper, week, bills))
+}
+
+fn check_can_bill(week: Date) {
+  error.check(week == week.monday(), "A week goes by its Monday.")
+  if time.days_between(week, calendar.today()) < 7 {
+    fail error.conflict("That week hasn't ended.", code: "week_not_over")
+  }
+}
+
+// Adds the week to those that have been billed, and fails if it's already among them.
+fn record_week(edit tx: Tx, bookkeeper: Bookkeeper, week: Date) {
+  _ = tx.execute_one<Date>("""
+    insert into {access.billed_weeks(bookkeeper)} (week) values ({week})
+    on conflict (week) do nothing returning week
+    """)
+    else fail error.conflict("That week has been billed.", code: "week_billed")
+}
+
+// ## Choosing the deliveries
+
+// The Monday of the week that a row's `date` is in.
+const monday_of_date: Sql = "date_trunc('week', date::timestamp)::date"
+
+// The deliveries of this week, once it's recorded, and of each earlier week that has been billed. A
+// skipped week's deliveries wait for their own week's bill.
+fn in_billed_weeks(bookkeeper: Bookkeeper, week: Date) -> sql.Rows<Deliveries> {
+  access.deliveries(bookkeeper).read_only().where("""
+    date < {week}::date + 7
+    and {monday_of_date} in (select billed_week.week from {access.billed_weeks(bookkeeper)})
+    """)
+}
+
+data DeliveryKey is Row { date: Date, stall_id: Int }
+
+// Chooses among the deliveries that are counted and not yet on a bill. It takes all of the week's
+// own, and the oldest `max_late` of those that were counted too late for an earlier bill.
+fn choose_deliveries(
+  edit tx: Tx,
+  bookkeeper: Bookkeeper,
+  week: Date,
+  max_late: Int,
+) -> sql.Rows<Deliveries> {
+  billable = in_billed_weeks(bookkeeper, week).where("sound is not null and bill_id is null")
+  first_left = tx.one<DeliveryKey>("""
+    select date, stall_id from {billable} where date < {week}
+    order by date, stall_id offset {max_late} limit 1
+    """)
+    else return billable
+
+  billable.where("""
+    (date >= {week} or (date, stall_id) < ({first_left.date}::date, {first_left.stall_id}::bigint))
+    """)
+}
+
+// ## Adding up
+
+// The cups that one delivery is billed for.
+data Mark { stall_id: Int, billed: Int }
+
+// Each stall's total before any credit, by its id, and the marks for each date's deliveries.
+data Charges { totals: Map<Int, Total> = Map(), marks: Map<Date, List<Mark>> = Map() }
+
+data StallItem is Row { stall_id: Int, item: Item }
+
+fn add_up(edit tx: Tx, deliveries: sql.Rows<Deliveries>, per_read: Int) -> Charges {
+  var charges = Charges {}
+  for stalls in stall_ranges(edit tx, deliveries, per_read) {
+    rows = tx.all<StallItem>("""
+      select * from {deliveries} where stall_id between {stalls.first} and {stalls.last}
+      order by stall_id, date
+      """)
+
+    for of_stall in rows.chunks_by(each => each.stall_id) {
+      charges.add_stall(of_stall[0].stall_id, of_stall.map(each => each.item))
+    }
+  }
+
+  charges
+}
+
+fn Charges.add_stall(edit self, stall_id: Int, take items: List<Item>) {
+  @totals[stall_id] = billing.bill(edit items)
+  for item in items {
+    billed = item.delivery.billed else panic("only counted deliveries were read")
+    @marks.get_or_insert(item.date, []).push(Mark { stall_id, billed })
+  }
+}
+
+// The stalls from one id to another.
+data StallRange is Row { first: Int, last: Int }
+
+// Splits the stalls so that each range has about `size` of these deliveries.
+fn stall_ranges(edit tx: Tx, deliveries: sql.Rows<Deliveries>, size: Int) -> List<StallRange> {
+  tx.all<StallRange>("""
+    select min(stall_id) as first, max(stall_id) as last
+    from (select stall_id, sum(count(*)) over (order by stall_id) as so_far
+      from {deliveries} group by stall_id) as running
+    group by ceil(so_far / {size}::bigint)
+    """)
+}
+
+// All of these go on the next bills, whichever week those are for.
+fn unbilled_credits(bookkeeper: Bookkeeper) -> sql.Writable<Credits, sql.Everyone> {
+  access.credits(bookkeeper).where("bill_id is null")
+}
+
+data StallCredit is Row { stall_id: Int, amount: Money }
+
+// What each stall's unbilled credits come to, by its id.
+fn credit_amounts(edit tx: Tx, bookkeeper: Bookkeeper) -> Map<Int, Money> {
+  rows = tx.all<StallCredit>("""
+    select stall_id, sum(cups * price) as amount
+    from {unbilled_credits(bookkeeper)} group by stall_id
+    """)
+  Map.of(rows, each => (each.stall_id, each.amount))
+}
+
+data NewBill is Row { stall_id: Int, week: Date, cups: Int, credit: Money, amount: Money }
+
+// Returns a bill for each stall that has a total or a credit, oldest stall first.
+fn new_bills(week: Date, totals: Map<Int, Total>, credits: Map<Int, Money>) -> List<NewBill> {
+  stall_ids = Set.of(totals.keys() + credits.keys()).keys().sorted()
+  stall_ids.map(stall_id => {
+    total = totals.get(stall_id) else Total { cups: 0, amount: 0 }
+    credit = credits.get(stall_id) else 0
+    NewBill { stall_id, week, cups: total.cups, credit, amount: total.amount - credit }
+  })
+}
+
+// ## Marking what was billed
+
+// There's at most one for each stall.
+fn bills_for(bookkeeper: Bookkeeper, week: Date) -> sql.Rows<Bills> {
+  access.bills(bookkeeper).read_only().where("week = {week}")
+}
+
+// Other writes may be waiting for the bills, so a statement marks many deliveries. It searches its
+// list for each one, so that's kept short.
+const marks_per_update = 500
+
+fn mark_deliveries(edit tx: Tx, bookkeeper: Bookkeeper, week: Date, marks: Map<Date, List<Mark>>) {
+  bills = bills_for(bookkeeper, week)
+  for date, of_date in marks {
+    for chunk in of_date.chunks(marks_per_update) {
+      (stall_ids, cups) = (chunk.map(mark => mark.stall_id), chunk.map(mark => mark.billed))
+      tx.must_change("""
+        update {access.deliveries(bookkeeper)}
+        set billed = ({cups}::bigint[])[array_position({stall_ids}::bigint[], stall_id)],
+          bill_id = (select id from {bills} where stall_id = delivery.stall_id)
+        where date = {date} and stall_id = any({stall_ids})
+        """)
+    }
+  }
+}
+
+fn mark_credits(edit tx: Tx, bookkeeper: Bookkeeper, week: Date) {
+  bills = bills_for(bookkeeper, week)
+  tx.execute("""
+    update {unbilled_credits(bookkeeper)}
+    set bill_id = (select id from {bills} where stall_id = credit.stall_id)
+    """)
+}
+
+// ## The reply
 
 // `awaiting_count` is how many deliveries were left for a later bill, for want of a count.
 data BilledWeek is Json {
@@ -39,145 +218,29 @@ data BilledWeek is Json {
   unbilled_weeks: List<Date>,
 }
 
-data Unbilled is Row { stall_id: Int, item: Item }
-data UnbilledCredit is Row { stall_id: Int, amount: Money }
-
-// The total's amount is after the credit.
-data NewBill is Row { stall_id: Int, week: Date, total: Total, credit: Money = 0 }
-
-// The cups that one delivery is billed for.
-data Mark { stall_id: Int, billed: Int }
-
-fn bill_week(bookkeeper: Bookkeeper, edit tx: Tx, wanted: Week) -> Created<BilledWeek> {
-  week = wanted.week
-  error.check(week == week.monday(), "A week goes by its Monday.")
-  if time.days_between(week, calendar.today()) < 7 {
-    fail error.conflict("That week hasn't ended.", code: "week_not_over")
-  }
-
-  weeks = access.billed_weeks(bookkeeper)
-  _ = tx.execute_one<Date>(
-    "insert into {weeks} (week) values ({week}) on conflict (week) do nothing returning week"
-  ) else fail error.conflict("That week has been billed.", code: "week_billed")
-
-  // These are the week's own deliveries, and any that were counted too late for an earlier bill.
-  due = access.deliveries(bookkeeper).where("""
-    date < {week}::date + 7
-    and date_trunc('week', date::timestamp)::date in (select billed_week.week from {weeks})
-    """)
-  limits = settings.Given<Limits>.get()
-  counted = due.where("sound is not null and bill_id is null").read_only()
-  taken = without_newest_late(edit tx, counted, week, limits.late)
-
-  var by_stall = Map<Int, NewBill>(), marks = Map<Date, List<Mark>>()
-  for batch in batches(edit tx, taken, limits.batch) {
-    unbilled = tx.all<Unbilled>("""
-      select * from {taken} where stall_id between {batch.first} and {batch.last}
-      order by stall_id, date
-      """)
-
-    for of_stall in unbilled.chunks_by(each => each.stall_id) {
-      stall_id = of_stall[0].stall_id
-      var items = of_stall.map(each => each.item)
-      by_stall[stall_id] = NewBill { stall_id, week, total: billing.bill(edit items) }
-      for item in items {
-        billed = item.delivery.billed else panic("only counted deliveries were read")
-        marks.get_or_insert(item.date, []).push(Mark { stall_id, billed })
-      }
-    }
-  }
-
-  // Every credit that's waiting goes on these bills, whichever week they're for.
-  credits = access.credits(bookkeeper).where("bill_id is null")
-  for each in tx.all<UnbilledCredit>("""
-    select stall_id, sum(cups * price) as amount from {credits} group by stall_id
-    """) {
-    empty = NewBill { stall_id: each.stall_id, week, total: Total { cups: 0, amount: 0 } }
-    edit bill = by_stall.get_or_insert(each.stall_id, empty)
-    bill.credit = each.amount
-    bill.total.amount -= each.amount
-  }
-
-  bills = by_stall.values().sorted_by(bill => bill.stall_id)
-  _ = tx.insert_all(access.bills(bookkeeper), bills)
-  mark_billed(edit tx, bookkeeper, week, marks)
-  tx.execute("""
-    update {credits}
-    set bill_id = (select bill.id from {access.bills(bookkeeper)}
-      where bill.week = {week} and bill.stall_id = credit.stall_id)
-    """)
-
-  Created(BilledWeek {
+fn summarize(edit tx: Tx, bookkeeper: Bookkeeper, week: Date, bills: [NewBill]) -> BilledWeek {
+  uncounted = in_billed_weeks(bookkeeper, week).where("awaits_count")
+  BilledWeek {
     week,
     bills: bills.size,
-    cups: bills.sum(bill => bill.total.cups),
-    amount: bills.sum(bill => bill.total.amount),
-    awaiting_count: row.required(tx.one<Int>("select count(*) from {due} where awaits_count")),
+    cups: bills.sum(bill => bill.cups),
+    amount: bills.sum(bill => bill.amount),
+    awaiting_count: row.required(tx.one<Int>("select count(*) from {uncounted}")),
     unbilled_weeks: unbilled_weeks_before(edit tx, bookkeeper, week),
-  })
+  }
 }
 
 // A week in which no cups were sent has nothing to charge for, so it's left out.
 fn unbilled_weeks_before(edit tx: Tx, bookkeeper: Bookkeeper, week: Date) -> List<Date> {
   tx.all<Date>("""
-    select date_trunc('week', date::timestamp)::date as week
+    select {monday_of_date} as week
     from {access.sent_dates(bookkeeper)} where date < {week} and cups > 0
     except select week from {access.billed_weeks(bookkeeper)}
     order by week
     """)
 }
 
-data DeliveryKey is Row { date: Date, stall_id: Int }
-
-// Keeps all of the week's own deliveries, and the oldest of the late ones, up to `most` of those.
-fn without_newest_late(
-  edit tx: Tx,
-  take deliveries: sql.Rows<Deliveries>,
-  week: Date,
-  most: Int,
-) -> sql.Rows<Deliveries> {
-  first_left = tx.one<DeliveryKey>("""
-    select date, stall_id from {deliveries} where date < {week}
-    order by date, stall_id offset {most} limit 1
-    """)
-    else return deliveries
-
-  deliveries.where("""
-    (date >= {week} or (date, stall_id) < ({first_left.date}::date, {first_left.stall_id}::bigint))
-    """)
-}
-
-// The stalls from one id to another.
-data Batch is Row { first: Int, last: Int }
-
-// Splits the stalls so that each batch has about `size` of these deliveries.
-fn batches(edit tx: Tx, deliveries: sql.Rows<Deliveries>, size: Int) -> List<Batch> {
-  tx.all<Batch>("""
-    select min(stall_id) as first, max(stall_id) as last
-    from (select stall_id, sum(count(*)) over (order by stall_id) as so_far
-      from {deliveries} group by stall_id) as counted
-    group by ceil(so_far / {size}::bigint)
-    """)
-}
-
-// Puts each delivery on its stall's bill for this week. Other writes may be waiting for the bills,
-// so a statement marks many deliveries. It searches its list for each one, so that's kept short.
-fn mark_billed(edit tx: Tx, bookkeeper: Bookkeeper, week: Date, marks: Map<Date, List<Mark>>) {
-  for date, of_date in marks {
-    for batch in of_date.chunks(500) {
-      (stall_ids, cups) = (batch.map(mark => mark.stall_id), batch.map(mark => mark.billed))
-      tx.must_change("""
-        update {access.deliveries(bookkeeper)}
-        set billed = ({cups}::bigint[])[array_position({stall_ids}::bigint[], stall_id)],
-          bill_id = (select bill.id from {access.bills(bookkeeper)}
-            where bill.week = {week} and bill.stall_id = delivery.stall_id)
-        where date = {date} and stall_id = any({stall_ids})
-        """)
-    }
-  }
-}
-
-// ## Reading them
+// ## Reading the bills
 
 data Bill is Json, Row {
   id: Int,

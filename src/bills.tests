@@ -191,9 +191,9 @@ test "a backlog that's over the limit is billed oldest first, until each deliver
 ) {
   set_time_limit(5m)
   var rng = random.new(seed)
-  limits = Limits { late: 2 + rng.below(5), batch: 1 + rng.below(8) }
+  limits = Limits { max_late: 2 + rng.below(5), per_read: 1 + rng.below(8) }
   with_limits(limits, () => {
-    var model = Model { max_late: limits.late }
+    var model = Model { max_late: limits.max_late }
     callers = trade.add_callers()
     for stall in 0..3 {
       take_on_both(edit model, callers, trade.any_pattern(edit rng, stall))
