@@ -80,7 +80,7 @@ fn set_up_stall(name: Str) -> Customer {
   stall = add_stall(name)
   index = access_test.names.find_where(each => each == name) else panic("it's a customer's name")
   for role in ["carrier", "bookkeeper", "office"] { _ = add_account("a {role}", role) }
-  week = scenes.today()
+  week = "{scenes.today()}"
 
   // Its pattern has no Monday, or the round in the next stall's set-up would serve it too. A
   // pattern has no text, so a leak of it is known by a long number that's only this stall's.
@@ -91,18 +91,18 @@ fn set_up_stall(name: Str) -> Customer {
   _ = scenes.send_today()
   _ = office().delete("/rounds/{week}")
   _ = scenes.send_today()
-  _ = office().put("/deliveries/{week}/{stall.id}/count", `{"sound":90,"broken":10}`)
+  _ = scenes.count_cups(week, stall, sound: 90, broken: 10)
   _ = stall.keeper.post("/stalls/{stall.id}/declines", `{"cups":1}`)
-  _ = scenes.correct_price(stall, 1.25, from: "{week}")
+  _ = scenes.correct_price(stall, 1.25, from: week)
   scenes.pass_days(7)
-  _ = office().post("/bills", json.object().put("week", week).finish())
-  _ = office().put("/deliveries/{week}/{stall.id}/count", `{"sound":80,"broken":20}`)
+  _ = scenes.bill(week)
+  _ = scenes.count_cups(week, stall, sound: 80, broken: 20)
 
   // The credit is billed here, or the billing in the next stall's set-up would take it.
   _ = scenes.credit(stall, 1)
-  next_week = scenes.today()
+  next_week = "{scenes.today()}"
   scenes.pass_days(7)
-  _ = office().post("/bills", json.object().put("week", next_week).finish())
+  _ = scenes.bill(next_week)
 
   // A page's cursor is made from a date, and one that two stalls had would look like a leak.
   year = 2028 + index

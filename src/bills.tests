@@ -8,8 +8,8 @@ import ./database
 import ./main
 import ./model { Model, Step }
 import ./scenes {
-  TestStall, add_account, add_daily_stall, bill, count_cups, fire, go_to_march, office, owed_to,
-  pass_days, send_today, stall_paying, with_server,
+  TestStall, add_account, add_daily_stall, bill, count_cups, fire, go_to_march, march, office,
+  owed_to, pass_days, send_today, stall_paying, with_server,
 }
 import ./trade
 
@@ -26,18 +26,18 @@ fn ann_on_monday() -> TestStall {
 test "a week's bill has the sound cups, at the price of the day that they were sent" {
   with_server(() => {
     (ann, bea) = (ann_on_monday(), add_account("bea", "bookkeeper"))
-    _ = count_cups(1, ann, sound: 90, broken: 10)
+    _ = count_cups(march(1), ann, sound: 90, broken: 10)
     _ = scenes.set_price(ann, 2)
     pass_days(6)
     _ = send_today()
-    _ = count_cups(7, ann, sound: 110, broken: 0)
-    expect bill(1).text_at("code") == "week_not_over"
+    _ = count_cups(march(7), ann, sound: 110, broken: 0)
+    expect bill(march(1)).text_at("code") == "week_not_over"
     pass_days(1)
     _ = send_today()
-    _ = count_cups(8, ann, sound: 100, broken: 0)
+    _ = count_cups(march(8), ann, sound: 100, broken: 0)
 
-    expect bill(2).status() == 400
-    expect bea.post("/bills", `{"week":"2027-03-01"}`).body
+    expect bill(march(2)).status() == 400
+    expect bill(march(1), by: bea).body
       == `{"week":"2027-03-01","bills":1,"cups":200,"amount":355.00,"awaiting_count":0,"unbilled_weeks":[]}`
     expect bea.get("/bills?week=2027-03-01&stall_id=1").json_at("items")
       == `[{"id":1,"week":"2027-03-01","stall_id":1,"stall":"ann","cups":200,"credit":0.00,"amount":355.00}]`
@@ -52,23 +52,23 @@ test "a week's bill has the sound cups, at the price of the day that they were s
 test "billed cups that turn out broken are replaced free, even if the replacements break" {
   with_server(() => {
     ann = ann_on_monday()
-    _ = count_cups(1, ann, sound: 100, broken: 0)
+    _ = count_cups(march(1), ann, sound: 100, broken: 0)
     pass_days(7)
-    _ = bill(1)
+    _ = bill(march(1))
     first_bill = ann.keeper.get("/bills/1").body
-    expect count_cups(1, ann, sound: 88, broken: 12).status() == 204
+    expect count_cups(march(1), ann, sound: 88, broken: 12).status() == 204
     expect owed_to(ann) == (12, 0)
 
     expect send_today().int_at("sent") == 112
-    _ = count_cups(8, ann, sound: 5, broken: 107)
+    _ = count_cups(march(8), ann, sound: 5, broken: 107)
     expect owed_to(ann) == (7, 100)
     pass_days(1)
     expect send_today().int_at("sent") == 207
-    _ = count_cups(9, ann, sound: 207, broken: 0)
+    _ = count_cups(march(9), ann, sound: 207, broken: 0)
 
     // Three days' orders have now been billed, and 300 sound cups have arrived.
     pass_days(6)
-    expect bill(8).int_at("cups") == 200 and owed_to(ann) == (0, 0)
+    expect bill(march(8)).int_at("cups") == 200 and owed_to(ann) == (0, 0)
     expect ann.keeper.get("/bills/1").body == first_bill
   })
 }
@@ -77,15 +77,15 @@ test "a delivery that's counted late goes on the next bill, and a skipped week k
   with_server(() => {
     ann = ann_on_monday()
     pass_days(7)
-    expect bill(1).body
+    expect bill(march(1)).body
       == `{"week":"2027-03-01","bills":0,"cups":0,"amount":0.00,"awaiting_count":1,"unbilled_weeks":[]}`
     _ = send_today()
-    _ = count_cups(1, ann, sound: 99, broken: 1)
-    _ = count_cups(8, ann, sound: 98, broken: 2)
+    _ = count_cups(march(1), ann, sound: 99, broken: 1)
+    _ = count_cups(march(8), ann, sound: 98, broken: 2)
     pass_days(14)
-    expect bill(15).int_at("cups") == 99
-    expect bill(8).int_at("cups") == 98
-    expect count_cups(8, ann, sound: 99, broken: 1).text_at("code") == "more_than_billed"
+    expect bill(march(15)).int_at("cups") == 99
+    expect bill(march(8)).int_at("cups") == 98
+    expect count_cups(march(8), ann, sound: 99, broken: 1).text_at("code") == "more_than_billed"
   })
 }
 
@@ -102,7 +102,7 @@ test "the reply lists the earlier weeks that sent cups and haven't been billed" 
     ] {
       _ = fire(cups)
       expect send_today().int_at("sent") == cups
-      if cups > 0 { _ = count_cups(day, ann, sound: cups, broken: 0) }
+      if cups > 0 { _ = count_cups(march(day), ann, sound: cups, broken: 0) }
       pass_days(days_to_next)
     }
 
@@ -111,7 +111,7 @@ test "the reply lists the earlier weeks that sent cups and haven't been billed" 
       (1, "300.00", "[]"),
       (15, "200.00", "[]"),
     ] {
-      billed = bill(monday)
+      billed = bill(march(monday))
       expect billed.json_at("amount") == amount and billed.json_at("unbilled_weeks") == unbilled
     }
   })
@@ -122,7 +122,7 @@ test "three weeks that are counted together go on one bill for each stall" {
     stalls = [stall_paying(1), stall_paying(0.50, "bo")]
     for day in 1..=21 {
       if day is 8 | 15 {
-        billed = bill(day - 7)
+        billed = bill(march(day - 7))
         expect billed.int_at("bills") == 0 and billed.int_at("awaiting_count") == 2 * (day - 1)
         expect billed.json_at("unbilled_weeks") == "[]"
       }
@@ -133,10 +133,10 @@ test "three weeks that are counted together go on one bill for each stall" {
     }
 
     for day in 1..=21 {
-      for stall in stalls { _ = count_cups(day, stall, sound: 100, broken: 0) }
+      for stall in stalls { _ = count_cups(march(day), stall, sound: 100, broken: 0) }
     }
 
-    expect bill(15).body
+    expect bill(march(15)).body
       == `{"week":"2027-03-15","bills":2,"cups":4200,"amount":3150.00,"awaiting_count":0,"unbilled_weeks":[]}`
     for id in [1, 2] {
       expect office().get("/bills/{id}").int_at("lines.size") == 21
@@ -151,15 +151,15 @@ test "one billing has a late count, a credit, a missing count and a skipped week
       go_to_march(day)
       _ = fire(100)
       expect send_today().int_at("sent") == 100
-      if day is 1 | 8 | 15 { _ = count_cups(day, ann, sound: 100, broken: 0) }
-      if day == 8 { expect bill(1).json_at("amount") == "100.00" }
+      if day is 1 | 8 | 15 { _ = count_cups(march(day), ann, sound: 100, broken: 0) }
+      if day == 8 { expect bill(march(1)).json_at("amount") == "100.00" }
     }
 
-    _ = count_cups(2, ann, sound: 100, broken: 0)
-    _ = count_cups(1, ann, sound: 90, broken: 10)
+    _ = count_cups(march(2), ann, sound: 100, broken: 0)
+    _ = count_cups(march(1), ann, sound: 90, broken: 10)
     _ = scenes.credit(ann, 10)
     go_to_march(22)
-    expect bill(15).body
+    expect bill(march(15)).body
       == `{"week":"2027-03-15","bills":1,"cups":200,"amount":190.00,"awaiting_count":1,"unbilled_weeks":["2027-03-08"]}`
 
     shown = ann.keeper.get("/bills/2")
@@ -233,11 +233,15 @@ test "two bookkeepers bill a week once, and breakage reported meanwhile is unbil
 ) {
   with_server(() => {
     ann = ann_on_monday()
-    _ = count_cups(1, ann, sound: 100, broken: 0)
+    _ = count_cups(march(1), ann, sound: 100, broken: 0)
     pass_days(7)
     statuses = simulate(only: [], () => tasks.map_index(3, i => {
       scenes.start_after(delays[i])
-      if i == 1 { count_cups(1, ann, sound: 90, broken: 10).status() } else { bill(1).status() }
+      if i == 1 {
+        count_cups(march(1), ann, sound: 90, broken: 10).status()
+      } else {
+        bill(march(1)).status()
+      }
     }))
 
     expect statuses.sorted() == [201, 204, 409]
@@ -263,7 +267,7 @@ test "the bills are made while a carrier goes on counting" {
   set_time_limit(5m)
   test_db.run(main.main, database.Migrations.steps, inserts: [many_stalls], () => {
     _ = tasks.map_index(2, i => if i == 0 {
-      expect office().post("/bills", `{"week":"2027-02-22"}`).body
+      expect bill("2027-02-22").body
         == `{"week":"2027-02-22","bills":500,"cups":50000,"amount":50000.00,"awaiting_count":0,"unbilled_weeks":[]}`
     } else {
       for _ in 0..300 {

@@ -6,7 +6,7 @@ import server/scenarios
 import server/test_db
 import ./main
 import ./scenes {
-  add_daily_stall, bill, count_cups, fire, owed_to, pass_days, send_today, with_server,
+  add_daily_stall, bill, count_cups, fire, march, owed_to, pass_days, send_today, with_server,
 }
 
 with scenarios, keys.Keys, keys.KeyChecks = scenes.fake_keys()
@@ -25,11 +25,11 @@ test "the database refuses a write that breaks a rule" {
     ann = add_daily_stall("ann", 100, storage: 120)
     _ = fire(1000)
     _ = send_today()
-    _ = count_cups(1, ann, sound: 90, broken: 10)
+    _ = count_cups(march(1), ann, sound: 90, broken: 10)
     pass_days(7)
-    _ = bill(1)
+    _ = bill(march(1))
     _ = send_today()
-    _ = count_cups(8, ann, sound: 100, broken: 10)
+    _ = count_cups(march(8), ann, sound: 100, broken: 10)
 
     expect objection("update delivery set free_makeup = 11 where date = '2027-03-08'")
       .contains("makeup_fits_storage")
@@ -57,9 +57,9 @@ test "the database refuses a delivery without its cups owed, and cups owed witho
     (ann, bo) = (add_daily_stall("ann", 100), add_daily_stall("bo", 100))
     _ = fire(200)
     _ = send_today()
-    _ = count_cups(1, ann, sound: 90, broken: 10)
+    _ = count_cups(march(1), ann, sound: 90, broken: 10)
     pass_days(7)
-    _ = bill(1)
+    _ = bill(march(1))
     _ = send_today()
 
     statements: List<sql.Statement> = [
@@ -155,8 +155,8 @@ test "the database refuses a bill for another stall's cups, or for cups that are
     _ = fire(200)
     _ = send_today()
     pass_days(7)
-    _ = bill(1)
-    _ = count_cups(1, ann, sound: 100, broken: 0)
+    _ = bill(march(1))
+    _ = count_cups(march(1), ann, sound: 100, broken: 0)
 
     expect objection(bill_for_anns_cups(stall_id: 2)).contains("delivery_bill_id_fkey")
     expect objection(bill_for_anns_cups(stall_id: 1)) == ""
@@ -185,13 +185,13 @@ test "the database refuses a new price for a billed delivery, even if its bill s
     _ = fire(1000)
     for day, sound in [100, 100, 0] {
       _ = send_today()
-      _ = count_cups(day + 1, ann, sound, broken: 0)
+      _ = count_cups(march(day + 1), ann, sound, broken: 0)
       pass_days(1)
     }
 
     _ = send_today()
     pass_days(4)
-    _ = bill(1)
+    _ = bill(march(1))
 
     statements: List<sql.Statement> = [
       "update delivery set price = 2 where date = '2027-03-03'",
@@ -220,11 +220,11 @@ test "the database refuses a credit for cups that weren't billed and lost, or at
     ann = add_daily_stall("ann", 100)
     _ = fire(1000)
     _ = send_today()
-    _ = count_cups(1, ann, sound: 95, broken: 5)
+    _ = count_cups(march(1), ann, sound: 95, broken: 5)
     expect objection(credit_of(1, cents: 150, free: 0, credited: 1)).contains("credit_fits_loss")
     pass_days(7)
-    _ = bill(1)
-    _ = count_cups(1, ann, sound: 85, broken: 15)
+    _ = bill(march(1))
+    _ = count_cups(march(1), ann, sound: 85, broken: 15)
 
     for (statement, rule) in [
       (credit_of(11, cents: 150, free: -10, credited: 11), "credit_fits_loss"),
@@ -281,7 +281,7 @@ test "a route that breaks a constraint gets a server error, and saves nothing" {
     expect send_today().status() == 500
     _ = ann.keeper.delete("/stalls/1/changes/2027-03-01")
     expect send_today().int_at("left_in_stock") == 60
-    expect count_cups(1, ann, sound: 33, broken: 7).status() == 500
+    expect count_cups(march(1), ann, sound: 33, broken: 7).status() == 500
     expect ann.keeper.get("/deliveries?awaits_count=true").int_at("items.size") == 1
 
     // Text that Postgres can't store is still the caller's mistake.
@@ -323,7 +323,7 @@ test "cups that the first release billed and owed can be settled, and its bill s
     office = scenes.office()
     expect office.post("/stalls/1/declines", `{"cups":30}`).status() == 204
     expect office.post("/stalls/1/credits", `{"cups":5}`).body == `{"cups":5,"amount":5.00}`
-    expect office.post("/bills", `{"week":"2027-02-22"}`).json_at("amount") == "-5.00"
+    expect bill("2027-02-22").json_at("amount") == "-5.00"
     old_bill = office.get("/bills/1")
     expect old_bill.json_at("bill.credit") == "0.00" and old_bill.json_at("bill.amount") == "70.00"
     expect old_bill.json_at("credits") == "[]"

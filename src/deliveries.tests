@@ -1,10 +1,9 @@
-import json
 import keys
 import tasks
 import server/scenarios { Reply, TestClient }
 import ./scenes {
-  TestStall, add_account, add_daily_stall, bill, count_cups, fire, office, owed_to, pass_days,
-  send_today, with_server,
+  TestStall, add_account, add_daily_stall, bill, count_cups, fire, march, office, owed_to,
+  pass_days, send_today, with_server,
 }
 
 with scenarios, keys.Keys, keys.KeyChecks = scenes.fake_keys()
@@ -15,7 +14,7 @@ test "broken and missing cups are added to the next round" {
     _ = fire(1000)
     _ = send_today()
     expect cal.get("/deliveries?awaits_count=true").int_at("items.0.sent") == 100
-    expect cal.put("/deliveries/2027-03-01/1/count", `{"sound":90,"broken":6}`).status() == 204
+    expect count_cups(march(1), ann, sound: 90, broken: 6, by: cal).status() == 204
     expect cal.get("/deliveries?awaits_count=true").json_at("items") == "[]"
     expect owed_to(ann) == (0, 10)
 
@@ -32,7 +31,7 @@ test "shortages wait through a pause, and then go by what the stall can now stor
     ann = add_daily_stall("ann", 100)
     _ = fire(1000)
     _ = send_today()
-    _ = count_cups(1, ann, sound: 60, broken: 40)
+    _ = count_cups(march(1), ann, sound: 60, broken: 40)
     _ = ann.keeper.put("/stalls/1/pauses/2027-03-02", `{"last_day":"2027-03-02"}`)
     _ = ann.keeper.put("/stalls/1/storage", `{"storage":115}`)
     pass_days(1)
@@ -48,16 +47,16 @@ test "a count can be put right until its shortage has been made up" {
     ann = add_daily_stall("ann", 100)
     _ = fire(1000)
     _ = send_today()
-    expect count_cups(1, ann, sound: 100, broken: 1).text_at("code") == "more_than_sent"
-    expect count_cups(2, ann, sound: 1, broken: 1).status() == 404
-    expect count_cups(1, ann, sound: 9, broken: 5).status() == 204
-    expect count_cups(1, ann, sound: 95, broken: 5).status() == 204
+    expect count_cups(march(1), ann, sound: 100, broken: 1).text_at("code") == "more_than_sent"
+    expect count_cups(march(2), ann, sound: 1, broken: 1).status() == 404
+    expect count_cups(march(1), ann, sound: 9, broken: 5).status() == 204
+    expect count_cups(march(1), ann, sound: 95, broken: 5).status() == 204
     expect owed_to(ann) == (0, 5)
 
     pass_days(1)
     _ = send_today()
-    expect count_cups(1, ann, sound: 96, broken: 4).text_at("code") == "already_made_up"
-    expect count_cups(1, ann, sound: 94, broken: 6).status() == 204
+    expect count_cups(march(1), ann, sound: 96, broken: 4).text_at("code") == "already_made_up"
+    expect count_cups(march(1), ann, sound: 94, broken: 6).status() == 204
     expect owed_to(ann) == (0, 1)
   })
 }
@@ -75,7 +74,7 @@ test "counts that arrive together, twice over and during a round are each owed o
       if i == 2 {
         send_today().status()
       } else {
-        count_cups(1 + i % 2, ann, sound: 93, broken: 7).status()
+        count_cups(march(1 + i % 2), ann, sound: 93, broken: 7).status()
       }
     })
 
@@ -95,11 +94,6 @@ fn send_on_8_march() -> (TestStall, TestClient) {
   (ann, cal)
 }
 
-fn count_as(client: TestClient, sound: Int, broken: Int) -> Reply {
-  body = json.object().put("sound", sound).put("broken", broken).finish()
-  client.put("/deliveries/2027-03-08/1/count", body)
-}
-
 fn is_closed(reply: Reply) -> Bool {
   reply.status() == 409 and reply.text_at("code") == "count_closed"
 }
@@ -107,27 +101,31 @@ fn is_closed(reply: Reply) -> Bool {
 test "after its 14th day, only the office can count a billed delivery" {
   with_server(() => {
     (ann, cal) = send_on_8_march()
-    _ = count_as(cal, sound: 100, broken: 0)
+    _ = count_cups(march(8), ann, sound: 100, broken: 0, by: cal)
     pass_days(7)
-    _ = bill(8)
+    _ = bill(march(8))
     pass_days(7)
-    expect count_as(cal, sound: 95, broken: 5).status() == 204 and owed_to(ann) == (5, 0)
+    expect count_cups(march(8), ann, sound: 95, broken: 5, by: cal).status() == 204
+      and owed_to(ann) == (5, 0)
 
     pass_days(1)
     listed = cal.get("/deliveries").body
     for (sound, broken) in [(0, 100), (95, 5), (100, 0), (100, 100)] {
-      expect is_closed(count_as(cal, sound, broken))
+      expect is_closed(count_cups(march(8), ann, sound, broken, by: cal))
     }
 
-    expect count_as(cal, sound: -1, broken: 0).status() == 400
-    expect cal.put("/deliveries/2027-03-07/1/count", `{"sound":0,"broken":0}`).status() == 404
+    expect count_cups(march(8), ann, sound: -1, broken: 0, by: cal).status() == 400
+    expect count_cups(march(7), ann, sound: 0, broken: 0, by: cal).status() == 404
     expect owed_to(ann) == (5, 0) and cal.get("/deliveries").body == listed
 
-    expect count_as(office(), sound: 90, broken: 10).status() == 204 and owed_to(ann) == (10, 0)
+    expect count_cups(march(8), ann, sound: 90, broken: 10).status() == 204
+      and owed_to(ann) == (10, 0)
     pass_days(365)
     dev = add_account("dev", "office")
-    expect count_as(dev, sound: 100, broken: 1).text_at("code") == "more_than_sent"
-    expect count_as(dev, sound: 80, broken: 20).status() == 204 and owed_to(ann) == (20, 0)
+    expect count_cups(march(8), ann, sound: 100, broken: 1, by: dev).text_at("code")
+      == "more_than_sent"
+    expect count_cups(march(8), ann, sound: 80, broken: 20, by: dev).status() == 204
+      and owed_to(ann) == (20, 0)
   })
 }
 
@@ -135,30 +133,31 @@ test "a carrier can count an old delivery until it's on a bill" {
   with_server(() => {
     (ann, cal) = send_on_8_march()
     pass_days(7)
-    expect bill(8).int_at("awaiting_count") == 1
+    expect bill(march(8)).int_at("awaiting_count") == 1
     pass_days(46)
-    expect count_as(cal, sound: 90, broken: 10).status() == 204
-    expect count_as(cal, sound: 92, broken: 8).status() == 204 and owed_to(ann) == (0, 8)
+    expect count_cups(march(8), ann, sound: 90, broken: 10, by: cal).status() == 204
+    expect count_cups(march(8), ann, sound: 92, broken: 8, by: cal).status() == 204
+      and owed_to(ann) == (0, 8)
 
     pass_days(3)
     expect "{scenes.today()}" == "2027-05-03"
-    expect office().post("/bills", `{"week":"2027-04-26"}`).int_at("cups") == 92
-    expect is_closed(count_as(cal, sound: 92, broken: 8))
+    expect bill("2027-04-26").int_at("cups") == 92
+    expect is_closed(count_cups(march(8), ann, sound: 92, broken: 8, by: cal))
   })
 }
 
 test "a bill for no cups closes a count too, at the cooperative's own midnight" {
   scenes.with_server_in("Asia/Kolkata", () => {
-    (_, cal) = send_on_8_march()
-    _ = count_as(cal, sound: 0, broken: 100)
+    (ann, cal) = send_on_8_march()
+    _ = count_cups(march(8), ann, sound: 0, broken: 100, by: cal)
     pass_days(14)
-    expect bill(8).int_at("cups") == 0
+    expect bill(march(8)).int_at("cups") == 0
 
     // It's now just after 14:30 there, on 22 March.
     scenarios.move_clock(9h + 25m)
-    expect count_as(cal, sound: 0, broken: 99).status() == 204
+    expect count_cups(march(8), ann, sound: 0, broken: 99, by: cal).status() == 204
     scenarios.move_clock(5m)
-    expect is_closed(count_as(cal, sound: 0, broken: 98))
+    expect is_closed(count_cups(march(8), ann, sound: 0, broken: 98, by: cal))
   })
 }
 
@@ -167,11 +166,15 @@ test "a carrier's count of an old delivery either makes its bill or is refused" 
 ) {
   with_server(() => {
     (ann, cal) = send_on_8_march()
-    _ = count_as(cal, sound: 100, broken: 0)
+    _ = count_cups(march(8), ann, sound: 100, broken: 0, by: cal)
     pass_days(15)
     replies = simulate(only: [], () => tasks.map_index(2, i => {
       scenes.start_after(delays[i])
-      if i == 0 { bill(8) } else { count_as(cal, sound: 0, broken: 100) }
+      if i == 0 {
+        bill(march(8))
+      } else {
+        count_cups(march(8), ann, sound: 0, broken: 100, by: cal)
+      }
     }))
 
     outcome = (replies[1].status(), replies[0].int_at("cups"), owed_to(ann))

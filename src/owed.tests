@@ -2,8 +2,8 @@ import keys
 import tasks
 import server/scenarios
 import ./scenes {
-  TestStall, add_account, add_daily_stall, bill, count_cups, fire, given_up_by, office, owed_to,
-  pass_days, send_today, set_price, stock_after_recall, with_server,
+  TestStall, add_account, add_daily_stall, bill, count_cups, fire, free_and_credited, given_up_by,
+  march, office, owed_to, pass_days, send_today, set_price, stock_after_recall, with_server,
 }
 
 with scenarios, keys.Keys, keys.KeyChecks = scenes.fake_keys()
@@ -19,7 +19,7 @@ test "a stall declines chargeable cups, and isn't sent them" {
     ann = add_daily_stall("ann", 100, storage: 300)
     _ = fire(20)
     _ = send_today()
-    _ = count_cups(1, ann, sound: 20, broken: 0)
+    _ = count_cups(march(1), ann, sound: 20, broken: 0)
     refused = scenes.decline(ann, 81)
     expect refused.status() == 409 and refused.text_at("code") == "more_than_owed"
     expect scenes.decline(ann, 1_000_000_000_000).status() == 409
@@ -65,15 +65,15 @@ test "a raised count cancels the chargeable cups, and then those that were given
     ann = add_daily_stall("ann", 100, storage: 300)
     _ = fire(100)
     _ = send_today()
-    _ = count_cups(1, ann, sound: 10, broken: 0)
+    _ = count_cups(march(1), ann, sound: 10, broken: 0)
     _ = scenes.decline(ann, 60)
     expect chargeable_and_given_up(ann) == (30, 60)
-    expect count_cups(1, ann, sound: 80, broken: 0).status() == 204
+    expect count_cups(march(1), ann, sound: 80, broken: 0).status() == 204
     expect chargeable_and_given_up(ann) == (0, 20)
-    expect count_cups(1, ann, sound: 100, broken: 0).status() == 204
+    expect count_cups(march(1), ann, sound: 100, broken: 0).status() == 204
     expect chargeable_and_given_up(ann) == (0, 0)
     pass_days(7)
-    expect bill(1).int_at("cups") == 100
+    expect bill(march(1)).int_at("cups") == 100
   })
 }
 
@@ -82,13 +82,13 @@ test "a raised count is refused once the given-up cups run out too" {
     ann = add_daily_stall("ann", 100, storage: 300)
     _ = fire(1000)
     _ = send_today()
-    _ = count_cups(1, ann, sound: 10, broken: 0)
+    _ = count_cups(march(1), ann, sound: 10, broken: 0)
     _ = scenes.decline(ann, 60)
     pass_days(1)
     expect send_today().int_at("sent") == 130
-    expect count_cups(1, ann, sound: 71, broken: 0).text_at("code") == "already_made_up"
+    expect count_cups(march(1), ann, sound: 71, broken: 0).text_at("code") == "already_made_up"
     expect chargeable_and_given_up(ann) == (0, 60)
-    expect count_cups(1, ann, sound: 70, broken: 0).status() == 204
+    expect count_cups(march(1), ann, sound: 70, broken: 0).status() == 204
     expect chargeable_and_given_up(ann) == (0, 0)
   })
 }
@@ -98,11 +98,11 @@ test "the office declines for a paused stall, but never its free cups" {
     ann = add_daily_stall("ann", 100)
     _ = fire(95)
     _ = send_today()
-    _ = count_cups(1, ann, sound: 95, broken: 0)
+    _ = count_cups(march(1), ann, sound: 95, broken: 0)
     _ = ann.keeper.put("/stalls/1/pauses/2027-03-02", `{}`)
     pass_days(7)
-    _ = bill(1)
-    _ = count_cups(1, ann, sound: 85, broken: 10)
+    _ = bill(march(1))
+    _ = count_cups(march(1), ann, sound: 85, broken: 10)
     expect office().post("/stalls/1/declines", `{"cups":6}`).text_at("code") == "more_than_owed"
     expect office().post("/stalls/1/declines", `{"cups":5}`).status() == 204
     expect owed_to(ann) == (10, 0) and given_up_by(ann) == 5
@@ -118,7 +118,7 @@ test "each round gives up the cups above the limit, and its recall doesn't bring
     for (day, owed) in [(1, (120, 0)), (2, (170, 70)), (3, (170, 190))] {
       _ = fire(80)
       _ = send_today()
-      _ = count_cups(day, ann, sound: 80, broken: 0)
+      _ = count_cups(march(day), ann, sound: 80, broken: 0)
       expect chargeable_and_given_up(ann) == owed
       pass_days(1)
     }
@@ -152,10 +152,6 @@ test "a limit moves nothing until a round in which the stall has an order" {
 
 // ## Credits
 
-fn free_and_credited(stall: TestStall) -> (Int, Int) {
-  (owed_to(stall).0, stall.keeper.get("/owed").int_at("items.0.credited"))
-}
-
 // Ann was billed for 100 cups at 0.80 and 100 at 1.00, and has left. 10 and 6 turned out broken.
 fn ann_after_leaving() -> TestStall {
   ann = add_daily_stall("ann", 100, storage: 100)
@@ -165,14 +161,14 @@ fn ann_after_leaving() -> TestStall {
   for (day, price) in prices {
     _ = set_price(ann, price)
     _ = send_today()
-    _ = count_cups(day, ann, sound: 100, broken: 0)
+    _ = count_cups(march(day), ann, sound: 100, broken: 0)
     pass_days(1)
   }
 
   pass_days(5)
-  expect bill(1).json_at("amount") == "180.00"
-  _ = count_cups(1, ann, sound: 90, broken: 10)
-  _ = count_cups(2, ann, sound: 94, broken: 6)
+  expect bill(march(1)).json_at("amount") == "180.00"
+  _ = count_cups(march(1), ann, sound: 90, broken: 10)
+  _ = count_cups(march(2), ann, sound: 94, broken: 6)
   _ = set_price(ann, 2.00)
   ann
 }
@@ -200,12 +196,12 @@ test "a count can't find cups that have been credited" {
   with_server(() => {
     ann = ann_after_leaving()
     _ = scenes.credit(ann, 9)
-    refused = count_cups(2, ann, sound: 95, broken: 5)
+    refused = count_cups(march(2), ann, sound: 95, broken: 5)
     expect refused.status() == 409 and refused.text_at("code") == "already_credited"
-    expect count_cups(1, ann, sound: 98, broken: 2).text_at("code") == "already_credited"
-    expect count_cups(1, ann, sound: 98, broken: 3).text_at("code") == "more_than_sent"
+    expect count_cups(march(1), ann, sound: 98, broken: 2).text_at("code") == "already_credited"
+    expect count_cups(march(1), ann, sound: 98, broken: 3).text_at("code") == "more_than_sent"
     expect free_and_credited(ann) == (7, 9)
-    expect count_cups(1, ann, sound: 97, broken: 3).status() == 204
+    expect count_cups(march(1), ann, sound: 97, broken: 3).status() == 204
     expect free_and_credited(ann) == (0, 9)
   })
 }
@@ -217,10 +213,10 @@ test "cups that were replaced leave a delivery its room, and can't be credited t
     _ = ann.keeper.put("/stalls/1/storage", `{"storage":110}`)
     _ = fire(1000)
     _ = send_today()
-    _ = count_cups(8, ann, sound: 110, broken: 0)
+    _ = count_cups(march(8), ann, sound: 110, broken: 0)
     expect scenes.credit(ann, 7).text_at("code") == "more_than_owed"
     expect scenes.credit(ann, 6).body == `{"cups":6,"amount":6.00}`
-    expect count_cups(1, ann, sound: 91, broken: 9).text_at("code") == "already_made_up"
+    expect count_cups(march(1), ann, sound: 91, broken: 9).text_at("code") == "already_made_up"
   })
 }
 
@@ -242,9 +238,9 @@ test "a credit goes on the next bill, even with no delivery, and on no other" {
     ann = ann_after_leaving()
     first_bill = ann.keeper.get("/bills/1")
     _ = scenes.credit(ann, 9)
-    _ = count_cups(1, ann, sound: 97, broken: 3)
+    _ = count_cups(march(1), ann, sound: 97, broken: 3)
     pass_days(7)
-    expect bill(8).body
+    expect bill(march(8)).body
       == `{"week":"2027-03-08","bills":1,"cups":0,"amount":-8.40,"awaiting_count":0,"unbilled_weeks":[]}`
 
     shown = ann.keeper.get("/bills/2")
@@ -258,7 +254,7 @@ test "a credit goes on the next bill, even with no delivery, and on no other" {
     expect first_bill.json_at("bill.credit") == "0.00"
 
     pass_days(7)
-    expect bill(15).int_at("bills") == 0
+    expect bill(march(15)).int_at("bills") == 0
   })
 }
 
@@ -269,22 +265,22 @@ test "free cups outlast a limit of 0, and what doesn't fit is credited off the w
     _ = ann.keeper.put("/stalls/1/carry-over", `{"cups":0}`)
     _ = fire(1000)
     _ = send_today()
-    _ = count_cups(1, ann, sound: 100, broken: 0)
+    _ = count_cups(march(1), ann, sound: 100, broken: 0)
     pass_days(7)
-    _ = bill(1)
-    _ = count_cups(1, ann, sound: 90, broken: 10)
+    _ = bill(march(1))
+    _ = count_cups(march(1), ann, sound: 90, broken: 10)
     expect send_today().int_at("sent") == 104
     expect ann.keeper.get("/owed").json_at("items.0")
       == `{"stall_id":1,"stall":"ann","free":6,"chargeable":0,"on_the_way":4,"given_up":0,"credited":0}`
     expect scenes.credit(ann, 7).text_at("code") == "more_than_owed"
     expect scenes.credit(ann, 6).status() == 201
-    _ = count_cups(8, ann, sound: 104, broken: 0)
+    _ = count_cups(march(8), ann, sound: 104, broken: 0)
 
     pass_days(1)
     expect send_today().int_at("sent") == 100
-    _ = count_cups(9, ann, sound: 100, broken: 0)
+    _ = count_cups(march(9), ann, sound: 100, broken: 0)
     pass_days(6)
-    expect bill(8).json_at("amount") == "194.00"
+    expect bill(march(8)).json_at("amount") == "194.00"
     expect ann.keeper.get("/bills/2").json_at("bill")
       == `{"id":2,"week":"2027-03-08","stall_id":1,"stall":"ann","cups":200,"credit":6.00,"amount":194.00}`
   })
@@ -294,14 +290,14 @@ test "an earlier week's bill takes the credits, with one line for each delivery"
   with_server(() => {
     ann = ann_after_leaving()
     for cups in [2, 3, 2] { _ = scenes.credit(ann, cups) }
-    expect office().post("/bills", `{"week":"2027-02-15"}`).json_at("amount") == "-6.80"
+    expect bill("2027-02-15").json_at("amount") == "-6.80"
     expect ann.keeper.get("/bills/2").json_at("credits.1")
       == `{"date":"2027-03-02","cups":6,"price":1.00,"amount":6.00}`
 
     // A later credit against the same delivery goes on a later bill.
     _ = scenes.credit(ann, 2)
     pass_days(7)
-    _ = bill(8)
+    _ = bill(march(8))
     expect ann.keeper.get("/bills/3").json_at("credits")
       == `[{"date":"2027-03-01","cups":2,"price":0.80,"amount":1.60}]`
   })
@@ -313,12 +309,12 @@ test "a credit of cups that cost nothing still gets its bill" {
     _ = set_price(ann, 0)
     _ = fire(100)
     _ = send_today()
-    _ = count_cups(1, ann, sound: 100, broken: 0)
+    _ = count_cups(march(1), ann, sound: 100, broken: 0)
     pass_days(14)
-    _ = bill(1)
-    _ = count_cups(1, ann, sound: 90, broken: 10)
+    _ = bill(march(1))
+    _ = count_cups(march(1), ann, sound: 90, broken: 10)
     expect scenes.credit(ann, 10).body == `{"cups":10,"amount":0.00}`
-    expect bill(8).int_at("bills") == 1
+    expect bill(march(8)).int_at("bills") == 1
       and ann.keeper.get("/bills/2").int_at("credits.0.cups") == 10
   })
 }
@@ -329,7 +325,7 @@ test "a carrier's list of deliveries shows no credit" {
     listed = cal.get("/deliveries").body
     _ = scenes.credit(ann, 9)
     pass_days(7)
-    _ = bill(8)
+    _ = bill(march(8))
     expect cal.get("/deliveries").body == listed
   })
 }
@@ -344,14 +340,14 @@ test "two credits, a raised count and a billing race, and no cup is credited or 
       scenes.start_after(delays[i])
       match i {
         0 | 1 => scenes.credit(ann, 9).status()
-        2 => count_cups(2, ann, sound: 100, broken: 0).status()
-        else => bill(8).status()
+        2 => count_cups(march(2), ann, sound: 100, broken: 0).status()
+        else => bill(march(8)).status()
       }
     }))
 
     expect statuses[..2].sorted() == [201, 409] and statuses[3] == 201
     pass_days(7)
-    _ = bill(15)
+    _ = bill(march(15))
     bills = ann.keeper.get("/bills")
     expect bills.int_at("items.size") == 2
 

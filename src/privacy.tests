@@ -3,7 +3,7 @@
 import keys
 import server/scenarios { Reply, TestClient }
 import server/two_worlds
-import ./scenes { TestStall, add_account, add_daily_stall, count_cups, office, with_server }
+import ./scenes { TestStall, add_account, add_daily_stall, count_cups, march, office, with_server }
 
 with scenarios, keys.Keys, keys.KeyChecks = scenes.fake_keys()
 
@@ -55,11 +55,11 @@ fn trade_for_a_week(ann: TestStall, bo: TestStall, anns_cups: Int) -> Reply {
   _ = ann.keeper.put("/stalls/{ann.id}/pattern", scenes.every_day(anns_cups))
   _ = scenes.fire(1000)
   _ = scenes.send_today()
-  _ = count_cups(1, ann, sound: anns_cups * 9 / 10, broken: 0)
-  _ = count_cups(1, bo, sound: 95, broken: 5)
+  _ = count_cups(march(1), ann, sound: anns_cups * 9 / 10, broken: 0)
+  _ = count_cups(march(1), bo, sound: 95, broken: 5)
   scenes.pass_days(7)
-  expect scenes.bill(1).int_at("bills") == 2
-  _ = count_cups(1, ann, sound: anns_cups / 2, broken: 0)
+  expect scenes.bill(march(1)).int_at("bills") == 2
+  _ = count_cups(march(1), ann, sound: anns_cups / 2, broken: 0)
   expect scenes.decline(ann, anns_cups / 50).status() == 204
   expect scenes.credit(ann, anns_cups / 10).status() == 201
   scenes.send_today()

@@ -4,8 +4,8 @@ import random { Rng }
 import tasks
 import server/scenarios { TestClient, kill, start }
 import ./scenes {
-  add_account, add_daily_stall, bill, count_cups, fire, given_up_by, in_stock, office, owed_to,
-  pass_days, send_today, with_server,
+  add_account, add_daily_stall, bill, count_cups, fire, free_and_credited, given_up_by, in_stock,
+  march, office, owed_to, pass_days, send_today, with_server,
 }
 
 with scenarios, keys.Keys, keys.KeyChecks = scenes.fake_keys()
@@ -14,17 +14,15 @@ fn under(key: Str, client: TestClient = office()) -> TestClient {
   client.with_header("idempotency-key", key)
 }
 
-fn credited() -> Int { office().get("/owed").int_at("items.0.credited") }
-
 test "a credit that's repeated days or weeks later is only given once" {
   with_server(() => {
     ann = add_daily_stall("ann", 100, storage: 300)
     _ = fire(100)
     _ = send_today()
-    _ = count_cups(1, ann, sound: 100, broken: 0)
+    _ = count_cups(march(1), ann, sound: 100, broken: 0)
     pass_days(7)
-    _ = bill(1)
-    _ = count_cups(1, ann, sound: 80, broken: 20)
+    _ = bill(march(1))
+    _ = count_cups(march(1), ann, sound: 80, broken: 20)
 
     // These are 12 March, 15 March and 10 April.
     for days in [4, 3, 26] {
@@ -36,13 +34,13 @@ test "a credit that's repeated days or weeks later is only given once" {
 
       reply = under("a").post("/stalls/1/credits", `{"cups":10}`)
       expect reply.status() == 201 and reply.body == `{"cups":10,"amount":15.00}`
-      expect (owed_to(ann).0, credited()) == (10, 10)
+      expect free_and_credited(ann) == (10, 10)
     }
 
     expect under("a").post("/stalls/1/credits", `{"cups":5}`).status() == 409
-    expect (owed_to(ann).0, credited()) == (10, 10)
+    expect free_and_credited(ann) == (10, 10)
     expect under("b").post("/stalls/1/credits", `{"cups":10}`).status() == 201
-    expect (owed_to(ann).0, credited()) == (0, 20)
+    expect free_and_credited(ann) == (0, 20)
   })
 }
 
@@ -52,7 +50,7 @@ test "a decline and a firing that are repeated days later are done once for each
     expect under("a").post("/stalls/1/declines", `{"cups":10}`).text_at("code") == "more_than_owed"
     _ = fire(60)
     _ = send_today()
-    _ = count_cups(1, ann, sound: 60, broken: 0)
+    _ = count_cups(march(1), ann, sound: 60, broken: 0)
 
     for _ in 0..2 {
       expect under("a").post("/stalls/1/declines", `{"cups":10}`).status() == 204
@@ -157,10 +155,10 @@ test "for as long as a key is kept, only the first request under it changes anyt
     ann = add_daily_stall("ann", 200)
     _ = fire(100)
     _ = send_today()
-    _ = count_cups(1, ann, sound: 100, broken: 0)
+    _ = count_cups(march(1), ann, sound: 100, broken: 0)
     pass_days(7)
-    _ = bill(1)
-    _ = count_cups(1, ann, sound: 0, broken: 100)
+    _ = bill(march(1))
+    _ = count_cups(march(1), ann, sound: 0, broken: 100)
 
     callers = [office(), add_account("dev", "office")]
     var rng = random.new(seed), hour = 0, kept = List<Done>(), expected = totals()

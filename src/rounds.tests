@@ -2,7 +2,7 @@ import keys
 import tasks
 import server/scenarios
 import ./scenes {
-  add_daily_stall, fire, in_stock, office, owed_to, pass_days, recall_today, send_today,
+  add_daily_stall, fire, in_stock, march, office, owed_to, pass_days, recall_today, send_today,
   stock_after_recall, take_stock, with_server,
 }
 
@@ -150,7 +150,7 @@ test "recalling a round puts back its cups and what was owed, so that it can be 
 
     expect ann.keeper.put("/stalls/1/changes/2027-03-02", `{"cups":10}`).status() == 204
     expect send_today().int_at("left_in_stock") == 20
-    _ = scenes.count_cups(2, ann, sound: 110, broken: 0)
+    _ = scenes.count_cups(march(2), ann, sound: 110, broken: 0)
     expect office().delete("/rounds/2027-03-02").text_at("code") == "already_counted"
   })
 }
@@ -161,12 +161,12 @@ test "a round can't be recalled once a raised count has cancelled its shortage" 
     for (day, sent, sound) in [(1, 100, 10), (2, 190, 190)] {
       _ = fire(sent)
       expect send_today().int_at("sent") == sent
-      _ = scenes.count_cups(day, ann, sound, broken: 0)
+      _ = scenes.count_cups(march(day), ann, sound, broken: 0)
       pass_days(1)
     }
 
     expect send_today().int_at("sent") == 0
-    _ = scenes.count_cups(1, ann, sound: 100, broken: 0)
+    _ = scenes.count_cups(march(1), ann, sound: 100, broken: 0)
     expect owed_to(ann) == (0, 10)
 
     refused = recall_today()

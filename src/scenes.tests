@@ -109,6 +109,10 @@ pub fn owed_to(stall: TestStall) -> (Int, Int) {
 
 pub fn given_up_by(stall: TestStall) -> Int { stall.keeper.get("/owed").int_at("items.0.given_up") }
 
+pub fn free_and_credited(stall: TestStall) -> (Int, Int) {
+  (owed_to(stall).0, stall.keeper.get("/owed").int_at("items.0.credited"))
+}
+
 pub fn decline(stall: TestStall, cups: Int) -> Reply {
   stall.keeper.post("/stalls/{stall.id}/declines", json.object().put("cups", cups).finish())
 }
@@ -126,11 +130,17 @@ pub fn march(day_of_month: Int) -> Text { "2027-03-{day_of_month.zero_pad(2)}" }
 
 pub fn go_to_march(day_of_month: Int) { pass_days(day_of_month - today().day) }
 
-pub fn count_cups(day_of_march: Int, stall: TestStall, sound: Int, broken: Int) -> Reply {
+pub fn count_cups(
+  date: Str,
+  stall: TestStall,
+  sound: Int,
+  broken: Int,
+  by: TestClient = office(),
+) -> Reply {
   body = json.object().put("sound", sound).put("broken", broken).finish()
-  office().put("/deliveries/{march(day_of_march)}/{stall.id}/count", body)
+  by.put("/deliveries/{date}/{stall.id}/count", body)
 }
 
-pub fn bill(monday_in_march: Int) -> Reply {
-  office().post("/bills", json.object().put("week", march(monday_in_march)).finish())
+pub fn bill(monday: Str, by: TestClient = office()) -> Reply {
+  by.post("/bills", json.object().put("week", monday).finish())
 }

@@ -98,7 +98,7 @@ fn price_of(stall: TestStall) -> Text { stall.keeper.get("/stalls/{stall.id}").j
 
 fn bill_week_of(monday_in_march: Int) {
   go_to_march(monday_in_march + 7)
-  expect bill(monday_in_march).status() == 201
+  expect bill(march(monday_in_march)).status() == 201
 }
 
 fn amount_of(bill_id: Int) -> Text { office().get("/bills/{bill_id}").json_at("bill.amount") }
@@ -129,7 +129,7 @@ test "a correction reaches a delivery that awaits its count, and finds nothing t
     _ = send_today()
     expect corrected(ann, 1.20, from: march(2)) == `{"deliveries":2}`
     expect corrected(ann, 1.20, from: march(2)) == `{"deliveries":0}`
-    _ = count_cups(3, ann, sound: 90, broken: 10)
+    _ = count_cups(march(3), ann, sound: 90, broken: 10)
     bill_week_of(1)
     expect lines_of(1, "amount") == ["100.00", "120.00", "108.00"] and amount_of(1) == "328.00"
   })
@@ -140,7 +140,7 @@ test "makeup cups take their delivery's corrected price, and no cups move" {
     ann = stall_paying(1)
     _ = fire(60)
     _ = send_today()
-    _ = count_cups(1, ann, sound: 60, broken: 0)
+    _ = count_cups(march(1), ann, sound: 60, broken: 0)
     deliver_on([2])
     paths = ["/owed", "/stock", "/deliveries", "/order-lines/2027-03-02", "/order-lines/2027-03-03"]
     before = paths.map(path => office().get(path).body)
@@ -224,12 +224,12 @@ test "a correction leaves a bill as it was, and its cups are still credited at t
   with_server(() => {
     ann = stall_paying(8.50)
     deliver_on([1, 2, 3])
-    _ = count_cups(2, ann, sound: 0, broken: 100)
+    _ = count_cups(march(2), ann, sound: 0, broken: 100)
     go_to_march(4)
     _ = send_today()
     bill_week_of(1)
     first_bill = ann.keeper.get("/bills/1").body
-    _ = count_cups(1, ann, sound: 90, broken: 10)
+    _ = count_cups(march(1), ann, sound: 90, broken: 10)
     expect scenes.credit(ann, 4).json_at("amount") == "34.00"
 
     // The delivery of the 2nd was billed for no cups. That of the 4th missed its week's bill.
@@ -238,7 +238,7 @@ test "a correction leaves a bill as it was, and its cups are still credited at t
     expect ann.keeper.get("/bills/1").body == first_bill and price_of(ann) == "0.85"
     expect scenes.credit(ann, 6).json_at("amount") == "51.00"
 
-    _ = count_cups(4, ann, sound: 200, broken: 0)
+    _ = count_cups(march(4), ann, sound: 200, broken: 0)
     bill_week_of(8)
     expect lines_of(2, "amount") == ["170.00"] and amount_of(2) == "85.00"
     expect corrected(ann, 8.50, from: march(1)) == `{"deliveries":0,"already_billed":1}`
@@ -256,13 +256,13 @@ test "a correction that meets a round and a billing reaches the round, and says 
       scenes.start_after(delays[i])
       match i {
         0 => scenes.correct_price(ann, 2, from: march(1))
-        1 => bill(1)
+        1 => bill(march(1))
         else => send_today()
       }
     }))
 
     expect replies.all(reply => reply.status() == 201)
-    _ = count_cups(8, ann, sound: 100, broken: 0)
+    _ = count_cups(march(8), ann, sound: 100, broken: 0)
     bill_week_of(8)
     bills = office().get("/bills")
     first_amount = if replies[0].contains("already_billed") { "100.00" } else { "200.00" }

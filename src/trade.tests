@@ -114,14 +114,11 @@ pub fn take_step(callers: Callers, today: Int, step: Step) -> Reply {
     :recall => office().delete("/rounds/{date_of(today)}")
     :count(stall, day, sound, broken, by) => {
       counter = if by is :carrier { callers.carrier } else { office() }
-      counter.put(
-        "/deliveries/{date_of(day)}/{stalls[stall].id}/count",
-        json.object().put("sound", sound).put("broken", broken).finish(),
-      )
+      scenes.count_cups("{date_of(day)}", stalls[stall], sound, broken, by: counter)
     }
     :decline(stall, cups) => scenes.decline(stalls[stall], cups)
     :credit(stall, cups) => scenes.credit(stalls[stall], cups)
-    :bill(monday) => office().post("/bills", json.object().put("week", date_of(monday)).finish())
+    :bill(monday) => scenes.bill("{date_of(monday)}")
   }
 }
 
