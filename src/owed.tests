@@ -2,8 +2,9 @@ import keys
 import tasks
 import server/scenarios
 import ./scenes {
-  TestStall, add_account, add_daily_stall, bill, count_cups, fire, free_and_credited, given_up_by,
-  march, office, owed_to, pass_days, send_today, set_price, stock_after_recall, with_server,
+  TestStall, add_account, add_daily_stall, ann_after_leaving, bill, count_cups, fire,
+  free_and_credited, given_up_by, march, office, owed_to, pass_days, send_today, set_price,
+  stock_after_recall, with_server,
 }
 
 with scenarios, keys.Keys, keys.KeyChecks = scenes.fake_keys()
@@ -152,27 +153,6 @@ test "a limit moves nothing until a round in which the stall has an order" {
 
 // ## Credits
 
-// Ann was billed for 100 cups at 0.80 and 100 at 1.00, and has left. 10 and 6 turned out broken.
-fn ann_after_leaving() -> TestStall {
-  ann = add_daily_stall("ann", 100, storage: 100)
-  _ = ann.keeper.put("/stalls/1/pauses/2027-03-03", `{}`)
-  _ = fire(200)
-  prices: List<(Int, Money)> = [(1, 0.80), (2, 1.00)]
-  for (day, price) in prices {
-    _ = set_price(ann, price)
-    _ = send_today()
-    _ = count_cups(march(day), ann, sound: 100, broken: 0)
-    pass_days(1)
-  }
-
-  pass_days(5)
-  expect bill(march(1)).json_at("amount") == "180.00"
-  _ = count_cups(march(1), ann, sound: 90, broken: 10)
-  _ = count_cups(march(2), ann, sound: 94, broken: 6)
-  _ = set_price(ann, 2.00)
-  ann
-}
-
 test "free cups are credited at their billed prices, latest first" {
   with_server(() => {
     (ann, bea) = (ann_after_leaving(), add_account("bea", "bookkeeper"))
@@ -217,17 +197,6 @@ test "cups that were replaced leave a delivery its room, and can't be credited t
     expect scenes.credit(ann, 7).text_at("code") == "more_than_owed"
     expect scenes.credit(ann, 6).body == `{"cups":6,"amount":6.00}`
     expect count_cups(march(1), ann, sound: 91, broken: 9).text_at("code") == "already_made_up"
-  })
-}
-
-test "a credit that's sent again with its key is only given once" {
-  with_server(() => {
-    (ann, again) = (ann_after_leaving(), office().with_header("idempotency-key", "one credit"))
-    for _ in 0..2 {
-      expect again.post("/stalls/1/credits", `{"cups":7}`).body == `{"cups":7,"amount":6.80}`
-    }
-
-    expect free_and_credited(ann) == (9, 7)
   })
 }
 

@@ -14,6 +14,25 @@ fn under(key: Str, client: TestClient = office()) -> TestClient {
   client.with_header("idempotency-key", key)
 }
 
+test "a firing that's sent again under its key is added once, even if a reply is lost" {
+  with_server(() => {
+    _ = simulate(only: [:lost_reply], () => under("a").post("/firings", `{"cups":300}`))
+    expect under("a").post("/firings", `{"cups":300}`).status() == 201
+    expect in_stock() == 300
+  })
+}
+
+test "a credit that's sent again with its key is only given once" {
+  with_server(() => {
+    ann = scenes.ann_after_leaving()
+    for _ in 0..2 {
+      expect under("a").post("/stalls/1/credits", `{"cups":7}`).body == `{"cups":7,"amount":6.80}`
+    }
+
+    expect free_and_credited(ann) == (9, 7)
+  })
+}
+
 test "a credit that's repeated days or weeks later is only given once" {
   with_server(() => {
     ann = add_daily_stall("ann", 100, storage: 300)

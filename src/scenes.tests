@@ -144,3 +144,24 @@ pub fn count_cups(
 pub fn bill(monday: Str, by: TestClient = office()) -> Reply {
   by.post("/bills", json.object().put("week", monday).finish())
 }
+
+// Ann was billed for 100 cups at 0.80 and 100 at 1.00, and has left. 10 and 6 turned out broken.
+pub fn ann_after_leaving() -> TestStall {
+  ann = add_daily_stall("ann", 100, storage: 100)
+  _ = ann.keeper.put("/stalls/1/pauses/2027-03-03", `{}`)
+  _ = fire(200)
+  prices: List<(Int, Money)> = [(1, 0.80), (2, 1.00)]
+  for (day_of_month, price) in prices {
+    _ = set_price(ann, price)
+    _ = send_today()
+    _ = count_cups(march(day_of_month), ann, sound: 100, broken: 0)
+    pass_days(1)
+  }
+
+  pass_days(5)
+  expect bill(march(1)).json_at("amount") == "180.00"
+  _ = count_cups(march(1), ann, sound: 90, broken: 10)
+  _ = count_cups(march(2), ann, sound: 94, broken: 6)
+  _ = set_price(ann, 2.00)
+  ann
+}

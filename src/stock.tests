@@ -33,15 +33,6 @@ test "firings are listed latest first, up to 500 at a time" {
   })
 }
 
-test "a firing that's sent again under its key is added once, even if a reply is lost" {
-  with_server(() => {
-    retrying = office().with_header("idempotency-key", "k")
-    _ = simulate(only: [:lost_reply], () => retrying.post("/firings", `{"cups":300}`))
-    expect retrying.post("/firings", `{"cups":300}`).status() == 201
-    expect office().get("/stock").int_at("cups") == 300
-  })
-}
-
 type YardStep = fire(u8) | send_or_recall | take_stock(misses_carts: Bool)
 
 // Nothing is delivered here, so each cup that's fired is in the yard or on the carts. The office
