@@ -6,7 +6,7 @@ import server/scenarios
 import server/test_db
 import ./database
 import ./main
-import ./model { Model, Step }
+import ./model { Model }
 import ./scenes {
   TestStall, add_account, add_daily_stall, bill, count_cups, fire, go_to_march, march, office,
   owed_to, pass_days, send_today, stall_paying, with_server,
@@ -179,13 +179,6 @@ fn with_limits(limits: Limits, scene: fn()) {
   }, database.Migrations.steps, scene)
 }
 
-// Takes a step on both the server and the model.
-fn take_on_both(edit model: Model, callers: trade.Callers, step: Step) {
-  (reply, body) = (trade.take_step(callers, model.today, step), model.reply_to(step))
-  expect (step, reply.status()) == (step, model.apply(step))
-  if body is some(text) { expect (step, reply.body) == (step, text) }
-}
-
 test "a backlog that's over the limit is billed oldest first, until each delivery is on one bill" (
   seed: u64,
 ) {
@@ -196,33 +189,36 @@ test "a backlog that's over the limit is billed oldest first, until each deliver
     var model = Model { max_late: limits.max_late }
     callers = trade.add_callers()
     for stall in 0..3 {
-      take_on_both(edit model, callers, trade.any_pattern(edit rng, stall))
+      trade.check_step(callers, model.apply(trade.any_pattern(edit rng, stall)))
     }
 
-    take_on_both(edit model, callers, :fire(1000))
+    trade.check_step(callers, model.apply(:fire(1000)))
     for day in [0, 6, 7, 13, 14, 20, 21] {
       pass_days(day - model.today)
       model.today = day
-      if day < 21 { take_on_both(edit model, callers, :send(none)) }
+      if day < 21 { trade.check_step(callers, model.apply(:send(none))) }
     }
 
     // Two of the weeks are billed before any count, and then the counts come in bursts.
     var weeks: List<Int> = [0, 7, 14]
     rng.shuffle(edit weeks)
-    for monday in weeks[..2] { take_on_both(edit model, callers, :bill(monday)) }
+    for monday in weeks[..2] { trade.check_step(callers, model.apply(:bill(monday))) }
     for monday in [weeks[2]] + List.filled_by(12, i => 21 + 7 * i) {
       for each in model.deliveries.filter(each => each.sound is none) {
         if monday < 28 and rng.below(4) == 0 { continue }
-        take_on_both(edit model, callers, :count(each.stall, each.day, each.sent(), 0, :carrier))
+        trade.check_step(
+          callers,
+          model.apply(:count(each.stall, each.day, each.sent(), 0, :carrier)),
+        )
       }
 
-      take_on_both(edit model, callers, :bill(monday))
+      trade.check_step(callers, model.apply(:bill(monday)))
       if model.deliveries.all(each => each.billed is not none) { break }
       pass_days(7)
       model.today += 7
     }
 
-    for (path, body) in model.pages(none) { expect (path, office().get(path).body) == (path, body) }
+    trade.check_pages(callers, model, viewer: none)
     expect test_db.rows("select coalesce(sum(cups), 0) from bill")
       == test_db.rows("select sum(cups) from round")
   })

@@ -1,7 +1,7 @@
 // Runs weeks of random orders, rain and breakage on the server and on the plain model.
 import random { Rng }
 import server/scenarios { kill, start }
-import ./model { Model, Step }
+import ./model { Expected, Model, Step }
 import ./scenes { office, with_server }
 import ./trade { any_bill, any_correction, any_count, any_order, any_round, any_settlement }
 
@@ -9,14 +9,13 @@ with scenarios, keys.Keys, keys.KeyChecks = scenes.fake_keys()
 
 const days = 24
 
-// A day's steps, each with the status and any body that the model gave it.
+// A day's steps, each with the reply that the model gave it.
 // `given_up_moves` names those that changed the cups given up, other than by a decline.
-data Day { model: Model, steps: List<(Step, Int, Text?)> = [], given_up_moves: List<Text> = [] }
+data Day { model: Model, steps: List<Expected> = [], given_up_moves: List<Text> = [] }
 
 fn Day.add(edit self, step: Step) {
   given_up = [0, 1, 2].sum(stall => @model.given_up(stall))
-  body = @model.reply_to(step)
-  @steps.push((step, @model.apply(step), body))
+  @steps.push(@model.apply(step))
   if [0, 1, 2].sum(stall => @model.given_up(stall)) == given_up { return }
   match step {
     :send(_) => @given_up_moves.push("cups given up above a limit")
@@ -80,18 +79,11 @@ test "the server agrees with a plain model" (seed: u64) {
   with_server(() => {
     callers = trade.add_callers()
     for today, day in random_days(seed) {
-      for (step, status, body) in day.steps {
-        reply = trade.take_step(callers, today, step)
-        expect (step, reply.status()) == (step, status)
-        if body is some(text) { expect (step, reply.body) == (step, text) }
-      }
+      for expected in day.steps { trade.check_step(callers, expected) }
 
       // The office looks every other day, and the stalls take turns in between.
       viewer: Int? = if today % 2 == 0 { none } else { today / 2 % 3 }
-      client = viewer.map(stall => callers.stalls[stall].keeper) else office()
-      for (path, body) in day.model.pages(viewer) {
-        expect (path, client.get(path).body) == (path, body)
-      }
+      trade.check_pages(callers, day.model, viewer)
 
       scenes.pass_days(1)
       if today % 7 == 6 {
@@ -108,7 +100,7 @@ test "the random trade has the hard cases" {
   for seed in 0..20 {
     var last_billed = 0
     for day in random_days(u64(seed)) {
-      for i, (step, status, body) in day.steps {
+      for i, Expected { step, status, body, .. } in day.steps {
         match (step, status) {
           (:bill(monday), 201) => {
             if monday < last_billed { met.increment("a week billed out of order") }
@@ -116,7 +108,7 @@ test "the random trade has the hard cases" {
             last_billed = monday
           }
           (:pause(_, first, some(last)), 204) if last > first + 1 => met.increment("a long pause")
-          (:recall, 200) if day.steps[i - 1].0 is :take_stock(_) =>
+          (:recall, 200) if day.steps[i - 1].step is :take_stock(_) =>
             met.increment("a recall after a stocktake")
           (:recall, 200) => met.increment("a recall")
           (:recall, 409) => met.increment("a refused recall")

@@ -126,20 +126,24 @@ pub fn Model.pauses_of(self, stall: Int) -> List<Int> { @stalls[stall].pauses.ke
 
 // ## Steps
 
-// Returns the status that the server should give. A step that's refused changes nothing.
-pub fn Model.apply(edit self, step: Step) -> Int {
+// What the server should reply to a step on that day. Only some replies have a body to compare.
+pub data Expected { day: Int, step: Step, status: Int, body: Text? = none }
+
+// A step that's refused changes nothing.
+pub fn Model.apply(edit self, step: Step) -> Expected {
   var after = copy self
-  status = after.attempt(step)
-  if status >= 400 { return status }
+  attempted = Expected { day: @today, step, status: after.attempt(step) }
+  if attempted.status >= 400 { return attempted }
   for stall in 0..names.size {
     // A correction may cancel more chargeable cups than were owed.
     (free, chargeable) = after.owed(stall)
     if chargeable < 0 { after.stalls[stall].given_up += chargeable }
-    if free < 0 or after.given_up(stall) < 0 { return 409 }
+    if free < 0 or after.given_up(stall) < 0 { return Expected { ..attempted, status: 409 } }
   }
 
+  body = @reply_to(step, after)
   self = after
-  status
+  Expected { ..attempted, body }
 }
 
 fn Model.attempt(edit self, step: Step) -> Int {
@@ -337,10 +341,8 @@ pub fn Model.renumber_bills(edit self, ids: [Int]) {
 
 // ## What the server should show
 
-// Returns the body of the reply that this step should get next, if it has one to compare.
-pub fn Model.reply_to(self, step: Step) -> Text? {
-  var after = copy self
-  if after.apply(step) >= 400 { return none }
+// Returns the body of the reply to a step that takes this model to `after`, if it's one to compare.
+fn Model.reply_to(self, step: Step, after: Model) -> Text? {
   match step {
     :bill(monday) => after.billed_week_json(monday)
     :recall => json.object()

@@ -26,19 +26,15 @@ fn any_step(edit rng: Rng, model: Model) -> Step {
   }
 }
 
-// Takes the step, and returns whether the model would give this reply.
-fn agrees(edit model: Model, step: Step, reply: Reply) -> Bool {
-  body = model.reply_to(step)
-  model.apply(step) == reply.status() and (body is none or body == reply.body)
-}
-
 // Returns what the model could be after these steps, if they're to get these replies.
 fn explanations(before: [Model], steps: [Step], replies: [Reply]) -> List<Model> {
   var found = List<Model>()
   for each in before {
     for order in orders {
       var after = copy each
-      if order.all(i => agrees(edit after, steps[i], replies[i])) { found.push_unique(after) }
+      if order.all(i => trade.agrees(replies[i], after.apply(steps[i]))) {
+        found.push_unique(after)
+      }
     }
   }
 
@@ -66,7 +62,7 @@ test "steps that race have the effect of some order of them" (seed: u64) {
     var rng = random.new(seed), first = Model {}
     callers = trade.add_callers()
     for step in [0, 1, 2].map(stall => Step.set_pattern(stall, List.filled(7, 10))) + [:fire(50)] {
-      expect trade.take_step(callers, 0, step).status() == first.apply(step)
+      trade.check_step(callers, first.apply(step))
     }
 
     // The replies don't show everything, so more than one model may fit them.

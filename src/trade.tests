@@ -1,8 +1,8 @@
-// Makes up steps for the model, and takes them on the server.
+// Makes up steps for the model, takes them on the server, and compares the two.
 import json
 import random { Rng }
 import server/scenarios { Reply, TestClient }
-import ./model { Kind, Model, Step, date_of }
+import ./model { Expected, Kind, Model, Step, date_of }
 import ./scenes { TestStall, office }
 import ./units { Money }
 
@@ -125,3 +125,24 @@ pub fn take_step(callers: Callers, today: Int, step: Step) -> Reply {
 fn TestStall.put(self, part: Str, body: Str) -> Reply { @keeper.put("/stalls/{@id}/{part}", body) }
 fn TestStall.delete(self, part: Str) -> Reply { @keeper.delete("/stalls/{@id}/{part}") }
 fn cups_json(cups: Int) -> Text { json.object().put("cups", cups).finish() }
+
+// ## Comparing the server with the model
+
+pub fn agrees(reply: Reply, expected: Expected) -> Bool { as_replied(reply, expected) == expected }
+
+// Puts the server's status and body in place of the model's, so that a failure can print both.
+fn as_replied(reply: Reply, expected: Expected) -> Expected {
+  Expected { ..expected, status: reply.status(), body: expected.body.map(_ => reply.body) }
+}
+
+// Takes a step that the model has taken, and expects the model's reply.
+pub fn check_step(callers: Callers, expected: Expected) {
+  reply = take_step(callers, expected.day, expected.step)
+  expect as_replied(reply, expected) == expected
+}
+
+// Expects the model's pages for this stall, or else for the office.
+pub fn check_pages(callers: Callers, model: Model, viewer: Int?) {
+  client = viewer.map(stall => callers.stalls[stall].keeper) else office()
+  for (path, body) in model.pages(viewer) { expect (path, client.get(path).body) == (path, body) }
+}
