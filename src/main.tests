@@ -94,7 +94,54 @@ test "the server agrees with a plain model" (seed: u64) {
   })
 }
 
-// Agreeing with the model would show little if the random trade were tame.
+// Agreeing with the model would show little if the random trade were tame. So it has to meet each
+// of these at least three times. The numbers are statuses.
+const hard_cases: List<Text> = [
+  // Rounds
+  "a long pause",
+  "a day off",
+  "cups held back",
+  "an excess cut",
+  "an excess left out",
+  "too few free cups for two stalls",
+
+  // Recalls
+  "a recall",
+  "a recall after a stocktake",
+  "a refused recall",
+
+  // Counts
+  "a refused count",
+  "broken free cups",
+  "an old delivery's count by the carrier, with 204",
+  "an old delivery's count by the carrier, with 409",
+  "an old delivery's count by the office, with 204",
+  "an old delivery's count by the office, with 409",
+
+  // Giving up cups
+  "a decline, with 204",
+  "a decline, with 400",
+  "a decline, with 409",
+  "cups given up above a limit",
+  "given-up cups taken back by a count",
+  "given-up cups taken back by a recall",
+
+  // Credits
+  "a credit, with 201",
+  "a credit, with 400",
+  "a credit, with 409",
+  "a credit on a bill",
+
+  // Price corrections
+  "a correction that leaves a billed delivery",
+  "a correction that leaves an earlier delivery",
+  "a refused correction",
+
+  // Bills
+  "a week billed out of order",
+  "a skipped week that's listed",
+]
+
 test "the random trade has the hard cases" {
   var met = Map<Text, Int>()
   for seed in 0..20 {
@@ -159,7 +206,8 @@ test "the random trade has the hard cases" {
     }
   }
 
-  expect met.size == 30 and met.all((_, times) => times >= 3)
+  expect hard_cases.filter(name => (met.get(name) else 0) < 3) == []
+  expect met.keys().filter(name => not hard_cases.has(name)) == []
 }
 
 test "dates at the ends of the calendar are answered or refused, and never a server error" {
