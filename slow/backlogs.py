@@ -9,11 +9,9 @@ This takes some minutes, so the gate leaves it out. To run it:
     cp slow/backlogs.py test/ && stet test --scripts --only backlogs -v; rm test/backlogs.py
 """
 import datetime
-import os
-import time
 
 import served
-from served import last_week
+from served import call, days_before, last_week
 
 # README.md gives this limit.
 MAX_LATE = 1_000_000
@@ -22,16 +20,27 @@ MAX_LATE = 1_000_000
 SHAPES = [(10_000, 13), (10_000, 16), (2_000, 104), (300, 520), (1, 520)]
 
 
+def add_late_counts(stalls, weeks):
+    """Adds stalls that had 100 sound cups at 1.00 on each day of the weeks before last week.
+
+    All but the last of those weeks were billed before any count was entered.
+    """
+    served.add_stalls(stalls)
+    served.add_past_rounds(days_before(last_week, 7 * weeks), with_triggers=False)
+    served.run_sql(f"""
+        insert into billed_week select date '{last_week}' - 7 * n from generate_series(2, {weeks}) n
+        """)
+
+
 def check(stalls, weeks):
     week = last_week - datetime.timedelta(weeks=1)
-    served.add_late_counts(stalls, weeks, until=last_week)
+    add_late_counts(stalls, weeks)
     late = 7 * stalls * (weeks - 1)
     for monday, own in [(week, 7 * stalls), (last_week, 0)]:
-        began = time.monotonic()
-        status, reply = served.send(os.environ["URL"], "POST", "/bills", {"week": monday})
-        print(f"{stalls} stalls with {late} late: {status} in {time.monotonic() - began:.2f} s")
+        print(f"{stalls} stalls with {late} late")
+        reply = call("POST", "/bills", {"week": monday}, 201)
         taken = min(late, MAX_LATE)
-        assert status == 201 and reply["amount"] == 100 * (own + taken), reply
+        assert reply["amount"] == 100 * (own + taken), reply
         assert reply["bills"] == min(stalls, own + taken), reply
 
         late -= taken

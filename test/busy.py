@@ -7,13 +7,11 @@ else is going on, and no other write may fail because of them.
 import concurrent.futures
 import contextlib
 import datetime
-import os
 import random
 import threading
-import time
 
 import served
-from served import last_week, today
+from served import call, days_before, last_week, this_week, today
 
 STALLS = 10_000
 tomorrow = today + datetime.timedelta(days=1)
@@ -32,26 +30,6 @@ SMALL_WRITES = [
 ]
 
 
-def add_stalls_and_last_week():
-    """The real clock can't be moved, so last week's deliveries go straight into the database."""
-    served.run_sql(f"""
-        insert into stall (name, price, storage, {today:%A})
-        select 'stall', 1, 300, 100 from generate_series(1, {STALLS});
-        insert into round select date '{last_week}' + n, {STALLS * 100} from generate_series(0, 6) n;
-        insert into firing (date, cups) select date, cups from round;
-        insert into delivery
-          (date, stall_id, price, storage, ordered, share, free_makeup, chargeable_makeup, sound, broken)
-        select date, id, price, storage, 100, 100, 0, 0, 100, 0 from round, stall;
-        analyze stall, delivery;
-        """)
-
-
-def call(method, path, body, status):
-    given, reply = served.send(os.environ["URL"], method, path, body)
-    assert given == status, (method, path, given, reply)
-    return reply
-
-
 @contextlib.contextmanager
 def others_writing():
     """Has a caller for each kind of small write, who sends it about ten times a second."""
@@ -64,7 +42,8 @@ def others_writing():
 
     def keep_sending(method, path, body, status):
         while not done.wait(0.1):
-            call(method, path.format(stall=random.randint(1, STALLS), **dates), body, status)
+            stall = random.randint(1, STALLS)
+            call(method, path.format(stall=stall, **dates), body, status, is_timed=False)
 
     with concurrent.futures.ThreadPoolExecutor(len(SMALL_WRITES)) as pool:
         callers = [pool.submit(keep_sending, *write) for write in SMALL_WRITES]
@@ -76,21 +55,16 @@ def others_writing():
             caller.result()
 
 
-def timed_call(method, path, body, status):
-    began = time.monotonic()
-    reply = call(method, path, body, status)
-    print(f"{method} {path}: {time.monotonic() - began:.2f} s")
-    return reply
-
-
 with served.copies(1):
-    add_stalls_and_last_week()
+    served.add_stalls(STALLS, daily_cups=100)
+    served.add_past_rounds(days_before(this_week, 7))
+    served.run_sql("analyze stall, delivery")
 
     # Every stall is left short, so the round and its recall write to each one.
     call("POST", "/firings", {"cups": STALLS * 50}, 201)
     with others_writing():
-        assert timed_call("POST", "/rounds", {"date": today}, 201)["sent"] == STALLS * 50
-        timed_call("DELETE", f"/rounds/{today}", None, 200)
-        billed = timed_call("POST", "/bills", {"week": last_week}, 201)
+        assert call("POST", "/rounds", {"date": today}, 201)["sent"] == STALLS * 50
+        call("DELETE", f"/rounds/{today}")
+        billed = call("POST", "/bills", {"week": last_week}, 201)
         assert (billed["bills"], billed["amount"]) == (STALLS, STALLS * 700)
-        assert timed_call("POST", "/rounds", {"date": today}, 201)["sent"] == STALLS * 50
+        assert call("POST", "/rounds", {"date": today}, 201)["sent"] == STALLS * 50

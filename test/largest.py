@@ -1,23 +1,13 @@
 #!/usr/bin/env python3
 """Runs the built server with as many stalls as it allows, each with the largest order and price."""
 import datetime
-import os
-import time
 
 import served
-from served import last_week, today
+from served import call, days_before, last_week, this_week, today
 
 STALLS = 10_000
 CUPS = 1_000_000
 PRICE = 10_000
-
-
-def call(method, path, body=None, status=200):
-    began = time.monotonic()
-    given, reply = served.send(os.environ["URL"], method, path, body)
-    print(f"{method} {path}: {given} in {time.monotonic() - began:.2f} s")
-    assert given == status, reply
-    return reply
 
 
 def correct_price(stall, price):
@@ -25,24 +15,10 @@ def correct_price(stall, price):
     return call("POST", f"/stalls/{stall}/price-corrections", body, 201)
 
 
-def add_stalls_and_last_week():
-    """The real clock can't be moved, so last week's deliveries go straight into the database."""
-    statements = f"""
-        insert into stall
-          (name, price, storage, monday, tuesday, wednesday, thursday, friday, saturday, sunday)
-        select repeat('च', 100), {PRICE}, {CUPS}{f", {CUPS}" * 7} from generate_series(1, {STALLS});
-        insert into adjustment select id, 'extra', '{today}', {CUPS} from stall;
-        insert into firing (date, cups) values ('{last_week}', {7 * STALLS * 2 * CUPS});
-        insert into round select date '{last_week}' + n, {STALLS * 2 * CUPS} from generate_series(0, 6) n;
-        insert into delivery
-          (date, stall_id, price, storage, ordered, share, free_makeup, chargeable_makeup, sound, broken)
-        select date, id, price, storage, {2 * CUPS}, {2 * CUPS}, 0, 0, {2 * CUPS}, 0 from round, stall;
-        """
-    served.run_sql(statements)
-
-
 def check():
-    add_stalls_and_last_week()
+    served.add_stalls(STALLS, name="च" * 100, price=PRICE, storage=CUPS, daily_cups=CUPS)
+    served.run_sql(f"insert into adjustment select id, 'extra', '{today}', {CUPS} from stall")
+    served.add_past_rounds(days_before(this_week, 7), cups=2 * CUPS)
     call("POST", "/stalls", {"name": "one more", "price": 1, "storage": 1}, 409)
     wanted = STALLS * 2 * CUPS
     assert call("GET", f"/order-lines/{today}")["cups"] == wanted
@@ -80,8 +56,7 @@ def check():
 def check_credits():
     """Half of every delivery is credited, and then the rest of the first stall's."""
     served.credit_every_delivery(CUPS)
-    for day in range(7):
-        date = last_week + datetime.timedelta(days=day)
+    for date in days_before(this_week, 7):
         call("PUT", f"/deliveries/{date}/1/count", {"sound": 0, "broken": 0}, 204)
     call("POST", "/stalls/1/credits", {"cups": 10**12}, 409)
     assert call("POST", "/stalls/1/credits", {"cups": 7 * CUPS}, 201)["amount"] == 7 * CUPS * PRICE
@@ -95,12 +70,8 @@ def check_credits():
 
 def check_giving_up():
     """Every stall is owed a day's cups, and gives up half of them in today's round."""
-    served.run_sql(f"""
-        insert into round values (date '{last_week}' - 1, 0);
-        insert into delivery (date, stall_id, price, storage, ordered, share, free_makeup, chargeable_makeup)
-        select date '{last_week}' - 1, id, price, storage, {2 * CUPS}, 0, 0, 0 from stall;
-        update stall set owed_chargeable = {2 * CUPS}, carry_over = {CUPS};
-        """)
+    served.add_past_rounds(days_before(last_week, 1), cups=2 * CUPS, short_by=2 * CUPS, is_counted=False)
+    served.run_sql(f"update stall set carry_over = {CUPS}")
     call("POST", "/rounds", {"date": today, "at_most": 0}, 201)
     call("POST", "/stalls/1/declines", {"cups": 3 * CUPS}, 204)
     assert call("DELETE", f"/rounds/{today}") == {"cups": 0, "restocked": True}

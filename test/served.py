@@ -15,7 +15,8 @@ TOKEN = "the admin's token for this script"
 now = datetime.datetime.now(datetime.timezone.utc)
 time_zone = f"Etc/GMT{now.hour - 12:+d}"
 today = now.date()
-last_week = today - datetime.timedelta(days=today.weekday() + 7)
+this_week = today - datetime.timedelta(days=today.weekday())
+last_week = this_week - datetime.timedelta(weeks=1)
 
 
 @contextlib.contextmanager
@@ -68,6 +69,16 @@ def send(url, method, path, body=None, headers=None):
     return reply.status, json.loads(text, parse_float=decimal.Decimal) if text else None
 
 
+def call(method, path, body=None, status=200, is_timed=True):
+    """Calls the first copy, prints how long that took, expects this status, and returns the JSON."""
+    began = time.monotonic()
+    given, reply = send(os.environ["URL"], method, path, body)
+    if is_timed:
+        print(f"{method} {path}: {given} in {time.monotonic() - began:.2f} s")
+    assert given == status, (method, path, given, reply)
+    return reply
+
+
 def run_sql(statements):
     subprocess.run(["psql", "-q", os.environ["DATABASE_URL"], "-c", statements], check=True)
 
@@ -88,20 +99,45 @@ def credit_every_delivery(cups):
         """)
 
 
-def add_late_counts(stalls, weeks, until):
-    """Adds stalls that had 100 sound cups at 1.00 on each day of the weeks before `until`.
-
-    All but the last of those weeks were billed before any count was entered. The rows leave nothing
-    owed, so they're loaded without the triggers, which would take minutes.
-    """
+def add_stalls(count, name="stall", price=1, storage=300, daily_cups=0):
+    """Adds stalls that are all alike, faster than the routes could."""
     run_sql(f"""
-        insert into stall (name, price, storage) select 'stall', 1, 300 from generate_series(1, {stalls});
-        insert into round select date '{until}' - n, {100 * stalls} from generate_series(1, {7 * weeks}) n;
-        insert into firing (date, cups) select date, cups from round;
-        insert into billed_week select date '{until}' - 7 * n from generate_series(2, {weeks}) n;
-        alter table delivery disable trigger user;
+        insert into stall
+          (name, price, storage, monday, tuesday, wednesday, thursday, friday, saturday, sunday)
+        select '{name}', {price}, {storage}{f", {daily_cups}" * 7} from generate_series(1, {count})
+        """)
+
+
+def days_before(date, count):
+    return [date - datetime.timedelta(days=n) for n in range(count, 0, -1)]
+
+
+def add_past_rounds(dates, cups=100, short_by=0, is_counted=True, with_triggers=True):
+    """The real clock can't be moved, so past rounds go straight into the database.
+
+    On each date every stall orders `cups`, and is owed the `short_by` of those that it isn't sent.
+    Just enough are fired, and a count finds them all sound. The deliveries' triggers take minutes
+    for a million rows, and can be left out if nothing is short.
+    """
+    sent = cups - short_by
+    sound, broken = (sent, 0) if is_counted else ("null", "null")
+    date_list = "'{" + ",".join(map(str, dates)) + "}'::date[]"
+    statements = f"""
         insert into delivery
           (date, stall_id, price, storage, ordered, share, free_makeup, chargeable_makeup, sound, broken)
-        select date, id, price, storage, 100, 100, 0, 0, 100, 0 from round, stall order by date, id;
-        alter table delivery enable trigger user;
+        select date, id, price, storage, {cups}, {sent}, 0, 0, {sound}, {broken}
+        from round, stall where date = any({date_list}) order by date, id;
+        """
+    if short_by > 0:
+        statements += f"update stall set owed_chargeable = owed_chargeable + {short_by * len(dates)};"
+    if not with_triggers:
+        statements = f"""
+            alter table delivery disable trigger user;
+            {statements}
+            alter table delivery enable trigger user;
+            """
+    run_sql(f"""
+        insert into firing (date, cups) select '{min(dates)}', {sent * len(dates)} * count(*) from stall;
+        insert into round select unnest({date_list}), {sent} * (select count(*) from stall);
+        {statements}
         """)

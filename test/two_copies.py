@@ -45,20 +45,6 @@ def owed():
     return [(line["free"], line["chargeable"]) for line in get("/owed")["items"]]
 
 
-def add_stalls_and_past_weeks():
-    """The real clock can't be moved, so past Mondays' deliveries go straight into the database."""
-    served.run_sql(f"""
-        insert into stall (name, price, storage)
-        select 'stall', 2, 150 from generate_series(1, {len(STALLS)});
-        insert into round select date '{last_week}' - 7 * n, {100 * len(STALLS)}
-        from generate_series(0, {len(WEEKS) - 1}) n;
-        insert into firing (date, cups) select date, cups from round;
-        insert into delivery
-          (date, stall_id, price, storage, ordered, share, free_makeup, chargeable_makeup, sound, broken)
-        select date, id, price, storage, 100, 100, 0, 0, 100, 0 from round, stall;
-        """)
-
-
 def race_bills_with_breakage():
     """A week is billed once. Cups that break meanwhile come off the bill, or else are owed free."""
     for week in WEEKS:
@@ -151,7 +137,8 @@ def check_books():
 
 
 with served.copies(2) as urls:
-    add_stalls_and_past_weeks()
+    served.add_stalls(len(STALLS), price=2, storage=150)
+    served.add_past_rounds(WEEKS)
     race_bills_with_breakage()
     race_rounds_with_changes()
     race_a_recall_with_counts()
