@@ -8,7 +8,8 @@ import server/http { Created }
 import server/row
 import server/verbs { Verbs }
 import ./access { Office, Role }
-import ./stalls { Name, Paging }
+import ./lists { Paging }
+import ./stalls { Name }
 
 pub fn add_routes(edit router: http.Router<Text>) {
   router.change("POST /accounts", create_account)

@@ -11,7 +11,7 @@ import server/verbs { Verbs }
 import ./access { Bills, Bookkeeper, Credits, Deliveries, Reader }
 import ./billing { Item, Total }
 import ./calendar
-import ./stalls { Paging }
+import ./lists { Paging }
 import ./units { Money, Price }
 
 pub fn add_routes(edit router: http.Router<Text>) {

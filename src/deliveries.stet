@@ -9,8 +9,8 @@ import server/verbs { Verbs }
 import ./access { AnyRole, Carrier }
 import ./calendar
 import ./ledger { Count, Counter, Delivery, Refusal }
+import ./lists { Paging }
 import ./owed
-import ./stalls { Paging }
 
 pub fn add_routes(edit router: http.Router<Text>) {
   router.query("GET /deliveries", list_deliveries)

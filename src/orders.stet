@@ -9,9 +9,10 @@ import server/verbs { Verbs }
 import ./access { Orderer, Reader }
 import ./calendar
 import ./demand { Pattern }
+import ./lists { Paging }
 import ./pauses
 import ./rounds
-import ./stalls { Paging }
+import ./stalls
 import ./units { Cups }
 
 pub fn add_routes(edit router: http.Router<Text>) {

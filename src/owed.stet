@@ -10,8 +10,8 @@ import ./access { Bookkeeper, Orderer, Reader, User }
 import ./billing { Item }
 import ./deliveries
 import ./ledger { Owed }
+import ./lists { Paging }
 import ./retries
-import ./stalls { Paging }
 import ./units { DayCups, Money, Price }
 
 pub fn add_routes(edit router: http.Router<Text>) {

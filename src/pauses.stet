@@ -8,8 +8,9 @@ import server/http
 import server/verbs { Verbs }
 import ./access { Orderer, Reader, User }
 import ./calendar
+import ./lists { Paging }
 import ./rounds
-import ./stalls { Paging }
+import ./stalls
 
 pub fn add_routes(edit router: http.Router<Text>) {
   router.query("GET /stalls/:id/pauses", list_pauses)

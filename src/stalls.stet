@@ -5,12 +5,12 @@ import sql { Row }
 import time { Date }
 import server/db { Page, Tx }
 import server/http { Created }
-import server/owned
 import server/row
 import server/row_ids { Id }
 import server/verbs { Verbs }
 import ./access { Office, Orderer, Reader, Stalls, User }
 import ./calendar
+import ./lists { Paging }
 import ./units { Cups, Price }
 
 pub fn add_routes(edit router: http.Router<Text>) {
@@ -23,9 +23,6 @@ pub fn add_routes(edit router: http.Router<Text>) {
   router.change("PUT /stalls/:id/carry-over", set_carry_over)
   router.change("DELETE /stalls/:id/carry-over", remove_carry_over)
 }
-
-// Reads a list's `after` and `limit` from the query string.
-pub type Paging = owned.Wanted<500>
 
 pub type Name = Text where 1 <= it.char_count() <= 100
 

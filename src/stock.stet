@@ -9,8 +9,8 @@ import server/row
 import server/verbs { Verbs }
 import ./access { Office }
 import ./calendar
+import ./lists { Paging }
 import ./retries
-import ./stalls { Paging }
 import ./units { ManyCups }
 
 pub fn add_routes(edit router: http.Router<Text>) {
