@@ -8,9 +8,10 @@ import server/http
 import server/verbs { Verbs }
 import ./access { AnyRole, Carrier }
 import ./calendar
-import ./ledger { Count, Counter, Delivery, Refusal }
+import ./ledger { Count, Counter, Delivery }
 import ./lists { Paging }
 import ./owed
+import ./refusals
 
 pub fn add_routes(edit router: http.Router<Text>) {
   router.query("GET /deliveries", list_deliveries)
@@ -62,26 +63,13 @@ fn record_count(carrier: Carrier, edit tx: Tx, date: Date, stall_id: Int, count:
     :carrier(days_after: time.days_between(date, calendar.today()))
   }
 
-  ledger.record(edit still_owed, edit delivery, count, by) catch refusal { fail refused(refusal) }
+  ledger.record(edit still_owed, edit delivery, count, by) catch refusal {
+    fail refusals.to_error(refusal)
+  }
 
   owed.save(edit tx, carrier, stall_id, still_owed)
   tx.must_change("""
     update {deliveries}
     set sound = {delivery.sound}, broken = {delivery.broken}, counted_by = {carrier.id}
     """)
-}
-
-pub fn refused(refusal: Refusal) -> error.Error {
-  match refusal {
-    :count_closed =>
-      error.conflict("Only the office can count that delivery now.", code: "count_closed")
-    :more_than_sent => error.conflict("That's more cups than were sent.", code: "more_than_sent")
-    :more_than_billed =>
-      error.conflict("That's more sound cups than were billed.", code: "more_than_billed")
-    :already_counted => error.conflict("A delivery has been counted.", code: "already_counted")
-    :already_credited => error.conflict("Those cups have been credited.", code: "already_credited")
-    :already_made_up =>
-      error.conflict("A round has already made up those cups.", code: "already_made_up")
-    :more_than_owed => error.conflict("That's more cups than are owed.", code: "more_than_owed")
-  }
 }

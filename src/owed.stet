@@ -8,9 +8,9 @@ import server/http { Created }
 import server/verbs { Verbs }
 import ./access { Bookkeeper, Orderer, Reader, User }
 import ./billing { Item }
-import ./deliveries
 import ./ledger { Owed }
 import ./lists { Paging }
+import ./refusals
 import ./retries
 import ./units { DayCups, Money, Price }
 
@@ -65,7 +65,7 @@ data Settlement is Json { cups: CupsToSettle }
 fn decline(user: Orderer, edit tx: Tx, id: Int, wanted: Settlement) {
   retries.keep_key_for_30_days(edit tx)
   var still_owed = load(edit tx, user, id)
-  ledger.decline(edit still_owed, wanted.cups) catch refusal { fail deliveries.refused(refusal) }
+  ledger.decline(edit still_owed, wanted.cups) catch refusal { fail refusals.to_error(refusal) }
   save(edit tx, user, id, still_owed)
 }
 
@@ -77,7 +77,7 @@ data NewCredit is Row { date: Date, stall_id: Int, cups: DayCups, price: Price }
 fn credit(bookkeeper: Bookkeeper, edit tx: Tx, id: Int, wanted: Settlement) -> Created<Credited> {
   retries.keep_key_for_30_days(edit tx)
   var still_owed = load(edit tx, bookkeeper, id)
-  ledger.credit(edit still_owed, wanted.cups) catch refusal { fail deliveries.refused(refusal) }
+  ledger.credit(edit still_owed, wanted.cups) catch refusal { fail refusals.to_error(refusal) }
 
   items = tx.all<Item>("""
     select * from {access.deliveries(bookkeeper)}

@@ -9,10 +9,10 @@ import server/http { Created }
 import server/verbs { Verbs }
 import ./access { Office, User }
 import ./calendar
-import ./deliveries
 import ./ledger { Delivery, Owed }
 import ./order_lines
 import ./owed
+import ./refusals
 import ./sharing { Need }
 import ./stock
 import ./units { Cups, ManyCups, Price }
@@ -108,7 +108,7 @@ fn recall_round(office: Office, edit tx: Tx, date: Date) -> Recalled {
 
   for each in rows {
     var still_owed = copy each.owed
-    ledger.recall(edit still_owed, each.delivery) catch refusal { fail deliveries.refused(refusal) }
+    ledger.recall(edit still_owed, each.delivery) catch refusal { fail refusals.to_error(refusal) }
     if still_owed != each.owed { owed.save(edit tx, office, each.stall_id, still_owed) }
   }
 
