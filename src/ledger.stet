@@ -16,7 +16,6 @@ import ./units { Cups, DayCups }
 // `given_up` is the total of the chargeable ones that it has chosen to do without, and `credited`
 // is that of the free ones whose price it gets back.
 pub data Owed { free: Size, chargeable: Size, given_up: Size = 0, credited: Size = 0 }
-pub Owed is Json
 
 pub Owed is Row {
   free as "owed_free"

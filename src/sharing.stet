@@ -1,7 +1,6 @@
 // Shares a day's cups among the stalls. The basic parts of the day's orders come first, then their
 // excesses, then free replacements, and then the other cups that are owed. Where one of those can't
 // be met, it's shared in proportion.
-import json { Json }
 import sql { Row }
 import ./ledger { Owed }
 import ./units { Cups, DayCups }
@@ -11,7 +10,6 @@ pub data Need { ordered: DayCups, usual: Cups, storage: Cups, owed: Owed }
 
 // What a stall is sent: its share of the day's order, and makeup cups of each kind.
 pub data Load { share: DayCups, free_makeup: DayCups, chargeable_makeup: DayCups }
-pub Load is Json
 pub Load is Row
 
 pub fn Load.total(self) -> Int { @share + @free_makeup + @chargeable_makeup }
