@@ -1,5 +1,6 @@
 // Who is calling, and which rows they may reach. A handler's first parameter says which roles may
 // call it. A statement takes each table from a function here, which keeps a stall to its own rows.
+// If more routes may read a table than may write it, it has a `read_only_` function too.
 
 import error
 import json { Json }
@@ -139,7 +140,7 @@ pub type Stocktakes {}
 Stocktakes is tables.Shared { name = "stocktake" }
 
 pub fn stocktakes(_: Office) -> sql.Writable<Stocktakes, sql.Everyone> { Stocktakes.rows() }
-pub fn past_stocktakes(_: Office) -> sql.Rows<Stocktakes> { Stocktakes.rows().read_only() }
+pub fn read_only_stocktakes(_: Office) -> sql.Rows<Stocktakes> { Stocktakes.rows().read_only() }
 
 // It has one row.
 pub type Stock {}
@@ -151,7 +152,7 @@ pub type Rounds {}
 Rounds is tables.Shared { name = "round" }
 
 pub fn rounds(_: Office) -> sql.Writable<Rounds, sql.Everyone> { Rounds.rows() }
-pub fn sent_dates<A>(_: User<A>) -> sql.Rows<Rounds> { Rounds.rows().read_only() }
+pub fn read_only_rounds<A>(_: User<A>) -> sql.Rows<Rounds> { Rounds.rows().read_only() }
 
 pub type Deliveries {}
 
@@ -186,7 +187,7 @@ Credits is tables.Shared { name = "credit" }
 
 pub fn credits(_: Bookkeeper) -> sql.Writable<Credits, sql.Everyone> { Credits.rows() }
 
-pub fn given_credits(user: Reader) -> sql.Rows<Credits> {
+pub fn read_only_credits(user: Reader) -> sql.Rows<Credits> {
   own = user.stall_id else return Credits.rows().read_only()
   Credits.rows().where("stall_id = {own}").read_only()
 }

@@ -234,7 +234,7 @@ fn summarize(edit tx: Tx, bookkeeper: Bookkeeper, week: Date, bills: [NewBill]) 
 fn unbilled_weeks_before(edit tx: Tx, bookkeeper: Bookkeeper, week: Date) -> List<Date> {
   tx.all<Date>("""
     select {monday_of_date} as week
-    from {access.sent_dates(bookkeeper)} where date < {week} and cups > 0
+    from {access.read_only_rounds(bookkeeper)} where date < {week} and cups > 0
     except select week from {access.billed_weeks(bookkeeper)}
     order by week
     """)
@@ -279,7 +279,7 @@ fn show_bill(user: Reader, edit tx: Tx, id: Int) -> FullBill {
     """)
   credits = tx.all<BillLine>("""
     select date, sum(cups)::bigint as cups, price, sum(cups) * price as amount
-    from {access.given_credits(user)} where bill_id = {id} group by date, price order by date
+    from {access.read_only_credits(user)} where bill_id = {id} group by date, price order by date
     """)
   FullBill { bill, lines, credits }
 }

@@ -115,6 +115,8 @@ pub Migrations is db.Schema {
         """,
     ),
     db.step("add_counted_by", "alter table delivery add counted_by bigint references account"),
+
+    // `bill_is_for_own_deliveries` replaces this step's `bill_by_stall` and its key on `bill_id`.
     db.step(
       "create_bill",
       """
@@ -145,6 +147,8 @@ pub Migrations is db.Schema {
     ),
     db_rules.on_delete("counted_delivery_is_kept", "delivery", "old.sound is null"),
     db_rules.on_update("bill_is_final", "bill", "false"),
+
+    // A later step drops this rule, for `bill_adds_up_with_credit`.
     db_rules.always(
       "bill_adds_up",
       "bill",
@@ -157,6 +161,9 @@ pub Migrations is db.Schema {
     // Triggers keep the sum of what each stall's deliveries add to its cups owed, by the equations
     // in src/ledger.stet. A rule could add up the deliveries itself, but with three years of them
     // that makes a round a hundred times as slow.
+    //
+    // Later steps replace two of these functions. Today's `follow_stall` is in `add_cups_given_up`,
+    // and today's `adds_free` is in `create_credit`.
     db.step(
       "create_owed_by_deliveries",
       """

@@ -202,7 +202,7 @@ pub fn record(edit owed: Owed, edit delivery: Delivery, count: Count, by: Counte
   counted = Delivery { ..delivery, sound: count.sound, broken: count.broken }
   more_sound = counted.assumed_sound() - delivery.assumed_sound()
   more_charged = counted.charged() - delivery.charged()
-  owed = owed.plus(more_charged - more_sound, -more_charged)
+  owed.rebalance_or_refuse(more_charged - more_sound, -more_charged)
   delivery = counted
 }
 
@@ -222,7 +222,7 @@ pub fn recall(edit owed: Owed, delivery: Delivery) {
 
   if delivery.sound is not none { fail Refusal.already_counted }
   load = delivery.load
-  owed = owed.plus(load.free_makeup, load.share + load.chargeable_makeup - delivery.ordered)
+  owed.rebalance_or_refuse(load.free_makeup, load.share + load.chargeable_makeup - delivery.ordered)
 }
 
 // Gives up cups that the stall would otherwise be sent and billed for.
@@ -311,15 +311,13 @@ pub proof fn nothing_is_lost_or_overcharged(owed: Owed, deliveries: [Delivery]) 
     <= deliveries.sum(each => billed_and_lost(each))
 }
 
-// If this cancels more chargeable cups than are owed, the rest come off those that were given up.
-// It fails if there are still too few, which means that they're no longer there to cancel.
-fn Owed.plus(self, free: Int, chargeable: Int) -> Owed {
-  taken_back = max(-chargeable - @chargeable, 0)
-  if @free + free < 0 or taken_back > @given_up { fail Refusal.already_made_up }
-  Owed {
-    ..self,
-    free: @free + free,
-    chargeable: @chargeable + chargeable + taken_back,
-    given_up: @given_up - taken_back,
-  }
+// Adds cups owed of each kind, or cancels them where a number is negative. If it cancels more
+// chargeable cups than are owed, it takes the rest back from those that were given up. It refuses
+// if there are too few of either kind left to cancel.
+fn Owed.rebalance_or_refuse(edit self, more_free: Int, more_chargeable: Int) {
+  taken_back = max(-more_chargeable - @chargeable, 0)
+  if @free + more_free < 0 or taken_back > @given_up { fail Refusal.already_made_up }
+  @free += more_free
+  @chargeable += more_chargeable + taken_back
+  @given_up -= taken_back
 }

@@ -27,7 +27,7 @@ pub fn add_routes(edit router: http.Router<Text>) {
 }
 
 pub fn is_sent<A>(edit tx: Tx, user: User<A>, date: Date) -> Bool {
-  tx.one<Date>("select date from {access.sent_dates(user)} where date = {date}") is not none
+  tx.one<Date>("select date from {access.read_only_rounds(user)} where date = {date}") is not none
 }
 
 // `at_most` holds the rest of the stock back, as when one firing has to last for several wet days.
@@ -122,10 +122,11 @@ fn recall_round(office: Office, edit tx: Tx, date: Date) -> Recalled {
   Recalled { cups, restocked }
 }
 
-// It's true of the first release's rounds, which the migration `create_stocktake` follows with one.
+// Whether any stocktake was entered after this date's round was sent. The one that the migration
+// `create_stocktake` adds counts too, so this is true of all of the first release's rounds.
 fn has_later_stocktake(edit tx: Tx, office: Office, date: Date) -> Bool {
   tx.one<Int>("""
-    select id from {access.past_stocktakes(office)}
+    select id from {access.read_only_stocktakes(office)}
     where id > (select round.last_stocktake from {access.rounds(office)} where round.date = {date})
     limit 1
     """)
