@@ -26,14 +26,8 @@ pub fn bill(edit items: List<Item>) -> Total {
   claim result.cups == (old items).sum(item => billable(item.delivery))
   claim result.amount.units == (old items).sum(item => billable(item.delivery) * item.price.units)
 
-  // Nothing is left for a second bill, and what the stall is charged for hasn't changed.
-  claim items.size == (old items).size
-  claim every i in 0..items.size {
-    billable(items[i].delivery) == 0
-      and items[i].delivery.charged() == (old items)[i].delivery.charged()
-  }
-
   // Only `billed` is written, so each item keeps its date, price, order, load and count.
+  claim items.size == (old items).size
   claim every i in 0..items.size {
     items[i] == Item {
       ..(old items)[i],
@@ -41,14 +35,20 @@ pub fn bill(edit items: List<Item>) -> Total {
     }
   }
 
-  // Each is marked with just the cups that it was billed for. One that has been billed before, or
-  // hasn't been counted, is left as it was.
+  // Each is marked with just the cups that it was billed for, so a second bill has nothing to take.
+  // One that has been billed before, or hasn't been counted, is left as it was.
   claim every i in 0..items.size {
     if is_due((old items)[i].delivery) {
       items[i].delivery.billed is some(cups) and cups == billable((old items)[i].delivery)
     } else {
       items[i] == (old items)[i]
     }
+  }
+
+  // The claims above define this function, and this one only follows. It's kept because the ledger
+  // goes by `charged`, so it's why a bill moves no cups owed.
+  claim every i in 0..items.size {
+    items[i].delivery.charged() == (old items)[i].delivery.charged()
   }
 
   var total = Total { cups: 0, amount: 0 }

@@ -120,51 +120,15 @@ pub type Refusal =
 
 // Records a delivery's count, in place of any earlier one.
 pub fn record(edit owed: Owed, edit delivery: Delivery, count: Count, by: Counter) {
-  claim if fails { owed == old owed and delivery == old delivery }
-  claim if succeeds {
-    delivery == Delivery { ..old delivery, sound: count.sound, broken: count.broken }
-      and count.sound + count.broken <= delivery.load.total()
-  }
-
-  claim owed.free - adds_free(delivery) == old owed.free - adds_free(old delivery)
-  claim uncharged(owed) - adds_chargeable(delivery)
-    == uncharged(old owed) - adds_chargeable(old delivery)
-  claim keeps_given_up(old owed, owed) and owed.credited == old owed.credited
-
-  // Each cup that's lost is owed. If it was billed, it's owed free.
-  spec lost = (old delivery).assumed_sound() - count.sound
-  claim if succeeds {
-    owed.free + uncharged(owed) == old owed.free + uncharged(old owed) + lost
-  }
-
-  claim if lost >= 0 { owed.given_up == old owed.given_up }
-
-  claim if succeeds and delivery.billed is not none { owed.free == old owed.free + lost }
-
-  // A free replacement that's lost is still owed free.
-  claim if succeeds and (old delivery).sound is none and delivery.billed is none {
-    owed.free == old owed.free + max(delivery.load.free_makeup - count.sound, 0)
-  }
+  // Three groups of claims define this function. The first says when a count is taken.
 
   // A billed delivery is closed to carriers after its 14th day, whatever their numbers.
   spec is_closed = (old delivery).billed is not none and by is :carrier(days) and days > 14
-  claim (fails Refusal.count_closed) == is_closed
+  spec fits_load = count.sound + count.broken <= (old delivery).load.total()
 
-  // No carrier turns an old bill's cups into free ones, or changes anything else about them.
-  claim if by is :carrier(days) and (delivery != old delivery or owed != old owed) {
-    days <= 14 or delivery.billed is none
-  }
-
-  // Otherwise a first count, or a report of more breakage, is taken if it fits what was sent.
-  claim if not is_closed
-      and count.sound + count.broken <= delivery.load.total()
-      and count.sound <= (old delivery).assumed_sound() {
-    succeeds
-  }
-
-  // A higher count is taken too, unless it goes beyond the bill less its credits, or the cups that
-  // it finds are no longer owed. Those are free cups after the bill or up to the free replacements,
-  // and otherwise chargeable ones, which may have been given up.
+  // Cups that a higher count finds are no longer owed. Those are free cups after the bill or up to
+  // the free replacements, and otherwise chargeable ones, which may have been given up.
+  spec lost = (old delivery).assumed_sound() - count.sound
   spec free_cups = (old delivery).load.free_makeup
   spec free_found = if (old delivery).billed is not none {
     -lost
@@ -172,19 +136,50 @@ pub fn record(edit owed: Owed, edit delivery: Delivery, count: Count, by: Counte
     min(count.sound, free_cups) - min((old delivery).assumed_sound(), free_cups)
   }
 
+  // A count that's open and fits is taken, unless it goes beyond the bill less its credits, or
+  // finds more cups than are left to cancel. Only a higher count can do either.
   claim succeeds
     == (not is_closed
-      and count.sound + count.broken <= delivery.load.total()
+      and fits_load
       and count.sound <= (delivery.billed else count.sound) - delivery.credited + free_cups
       and free_found <= old owed.free
       and -lost - free_found <= uncharged(old owed))
 
-  // A count that finds credited cups is told so, even if they're no longer owed either.
+  // The second says what a refusal does. One for finding credited cups says so, even if they're no
+  // longer owed either.
+  claim if fails { owed == old owed and delivery == old delivery }
+  claim (fails Refusal.count_closed) == is_closed
   claim (fails Refusal.already_credited)
     == (not is_closed
-      and count.sound + count.broken <= delivery.load.total()
+      and fits_load
       and delivery.billed is some(billed)
       and billed - delivery.credited < count.sound - free_cups <= billed)
+
+  // The third says what a count changes: the delivery's two numbers, and the cups owed to match.
+  claim if succeeds {
+    delivery == Delivery { ..old delivery, sound: count.sound, broken: count.broken }
+  }
+
+  claim owed.free - adds_free(delivery) == old owed.free - adds_free(old delivery)
+  claim uncharged(owed) - adds_chargeable(delivery)
+    == uncharged(old owed) - adds_chargeable(old delivery)
+  claim keeps_given_up(old owed, owed) and owed.credited == old owed.credited
+
+  // The rest only follow from those. They're kept because they say what a stall relies on without
+  // `adds_free` or `adds_chargeable`, and so would catch a slip in the ledger's equations.
+
+  // Each cup that's lost is owed, and a loss leaves the cups given up as they were.
+  claim if succeeds {
+    owed.free + uncharged(owed) == old owed.free + uncharged(old owed) + lost
+  }
+
+  claim if lost >= 0 { owed.given_up == old owed.given_up }
+
+  // A lost cup is owed free if it was billed, or if it was a free replacement.
+  claim if succeeds and delivery.billed is not none { owed.free == old owed.free + lost }
+  claim if succeeds and (old delivery).sound is none and delivery.billed is none {
+    owed.free == old owed.free + max(free_cups - count.sound, 0)
+  }
 
   if delivery.billed is not none and by is :carrier(days) and days > max_days_to_recount {
     fail Refusal.count_closed
