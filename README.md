@@ -1,66 +1,109 @@
 # Standing Orders for Clay Cups
 
-A potters' cooperative's HTTP service, on Postgres. It turns tea stalls' standing orders into daily
-deliveries, shares out short firings, makes up breakage in kind, and bills only for sound cups.
+This is an HTTP service for a potters' cooperative that supplies tea stalls with clay cups. It turns the
+stalls' standing orders into daily deliveries, and shares out the cups when rain leaves too few. Cups
+that are missing or broken are sent with later deliveries, and a stall is billed only for sound ones.
+There's one kind of cup, with a price for each stall. The data is kept in Postgres.
 
-## Running it
-Postgres 14 or later has to be installed. This serves http://127.0.0.1:8080, on a development database:
+Four kinds of people use it. Stalls order, carriers count what arrives, the bookkeeper makes the bills,
+and the cooperative's office does the rest. These are their words:
+- A **pattern** is a stall's standing order, with a number of cups for each day of the week.
+- A stall's **storage** is how many cups it says that it can keep.
+- A **firing** is a batch of cups from the kiln. It adds to the **stock**, which is the cups in the yard.
+- A **stocktake** is a count of the yard, which replaces the figure for the stock.
+- A **round** is one day's deliveries, with one for each stall that ordered.
+- A **sound** cup is one that arrived unbroken. Every other cup that was ordered for a round is **owed**,
+  even if rain was the cause.
+- **Makeup** cups are owed cups that are added to a later delivery. They're **free** if they replace cups
+  that the stall was already billed for, and otherwise they're **chargeable**.
 
-    export ADMIN_TOKEN=$(openssl rand -hex 16) TIME_ZONE=Asia/Kolkata
-    stet run
+## Trying it
+You need Stet, curl, and Postgres 14 or later. The example needs an empty database, and this makes a new
+one each time, so long as `DATABASE_URL` isn't set. Run it in the project's folder, to serve
+http://127.0.0.1:8080:
 
-`stet release` builds it for the database that `DATABASE_URL` names. `TIME_ZONE` decides which date is
-today, and is UTC if it isn't set. `HOST` and `PORT` say where to listen. Any number of copies can share
-the database. But stop a build from before the migration `keep_key_longer` before you start a later one,
-since it would only keep each `Idempotency-Key` for a day. One from before `add_bill_credit` would also
-ignore carry-over limits and leave credits off its bills.
+    stet build
+    ADMIN_TOKEN=only-for-this-example DATA=$(mktemp -d) kit/bin/with-database tmp/main
 
-Here is a wet day, from another shell with the same two settings. The stall orders 100 cups, only 80
-are fired, and 5 of those break, so 25 are owed.
+Once it prints `ready 8080`, paste the rest into bash in a second terminal. The helper `api` calls as the
+office, with the same token, and prints each reply and its status.
 
-    api() { curl -s -X "$1" "127.0.0.1:8080$2" -H "Authorization: Bearer $ADMIN_TOKEN" ${3:+--json "$3"}; echo; }
-    today=$(TZ=$TIME_ZONE date +%F)
+    api() {
+      curl -s -X "$1" "127.0.0.1:8080$2" -d "$3" -w ' (%{http_code})\n' \
+        -H 'Authorization: Bearer only-for-this-example' -H 'Content-Type: application/json'
+    }
+    today=$(date -u +%F)
+
+Here is a wet day, with each reply below its request. Yours will have today's date. A new stall sets its
+pattern, and then changes today's order to 100 cups.
 
     api POST /stalls '{"name": "Station Chai", "price": 0.85, "storage": 300}'
+    # {"id":1,"name":"Station Chai","price":0.85,"storage":300} (201)
     api PUT /stalls/1/pattern '{"monday": 200, "wednesday": 200, "saturday": 250}'
+    # (204)
     api PUT /stalls/1/changes/$today '{"cups": 100}'
+    # (204)
+
+Only 80 cups are fired, so the round sends those. Then 5 break on the way, which leaves 25 owed.
+
     api POST /firings '{"cups": 80}'
+    # {"id":1,"date":"2027-01-09","cups":80} (201)
     api POST /rounds "{\"date\": \"$today\"}"
+    # {"date":"2027-01-09","stalls":1,"ordered":100,"sent":80,"left_in_stock":0} (201)
     api PUT /deliveries/$today/1/count '{"sound": 75, "broken": 5}'
+    # (204)
     api GET /owed
+    # {"items":[{"stall_id":1,"stall":"Station Chai","free":0,"chargeable":25,"on_the_way":0,"given_up":0,"credited":0}]} (200)
+
+The next round with cups to spare will add those 25 to the stall's order. Once the week is over,
+`POST /bills` with that week's Monday as `week` will bill today's 75 sound cups, for 63.75.
+
+## Running it for real
+`stet release` builds the server, which reads these settings. Any number of copies can share a database.
+- `DATABASE_URL` names the database.
+- `ADMIN_TOKEN` is the office's first token. It needs at least 16 bytes, and `openssl rand -hex 16` makes
+  a good one. No route replaces or revokes it, so to end it, restart every copy with another.
+- `TIME_ZONE`, such as `Asia/Kolkata`, decides which date is today. It's UTC if it isn't set.
+- `HOST` and `PORT` say where to listen.
+
+If the database was used by an earlier build, read [Upgrading](#upgrading) first. While you work on the
+code, `stet run` serves it on a development database, which keeps its data from one run to the next.
 
 ## How a day goes
-1. **Stalls order.** A change replaces the pattern for one date, a festival extra adds to it, and a
-   pause stops everything. They're taken until that date's round is sent.
+1. **Stalls order.** On any date, a *change* replaces the pattern, a festival *extra* adds to either, and
+   a *pause* stops everything. They're taken until that date's round is sent.
 2. **The office enters each firing, and sends the round** as the carts leave. An order's *basic*
    part goes up to the larger of the stall's storage and its pattern's cups for that weekday, and the
    rest is its *excess*. The stock goes to the basic parts first, then to the excesses, then to free
    replacements, and then to other shortages. Whichever can't be met is shared in proportion, and a
-   delivery's `share` is for both parts of its order. Makeup cups only fill the room that a stall's
-   order leaves in its storage.
-3. **Carriers count** each delivery's sound and broken cups. Whatever didn't arrive sound is owed. If
-   more turn out broken later, they send the count again with the new totals. Once a delivery is on a
-   bill, a carrier can only do that up to and including the 14th day after the delivery's date, and then
-   gets 409 `count_closed`. The office can count it at any age.
-4. **The bookkeeper bills each week** once it's over. Cups that were lost before their bill are owed as
-   `chargeable`, and billed when they do arrive. Cups that were lost after it are owed as `free`. A
-   delivery that's counted too late for its week goes on the next bill. One billing takes all of its
-   own week's deliveries, and **up to a million late ones,** oldest first. Any more wait for later bills.
-
-Weeks may be billed in any order, and a skipped week's deliveries wait for their own week's bill. So the
-reply to `POST /bills` has `unbilled_weeks`: the Mondays, oldest first, of the earlier weeks that haven't
-been billed and in which a round sent any cups. It's `[]` if there are none.
+   delivery's `share` is for both parts of its order. Makeup cups only go with an order, and only fill
+   the room that it leaves in the stall's storage. An order may be larger than the storage, and then it
+   gets no makeup.
+3. **Carriers count** each delivery's sound and broken cups. If more turn out broken later, they send
+   the count again with the new totals. Once a delivery is on a bill, a carrier can only do that up to
+   and including the 14th day after the delivery's date, and then gets 409 `count_closed`. The office
+   can count it at any age.
 
 Basic parts come first so that one huge order can't take a short firing. That doesn't guard
 against a mistyped pattern or storage, or a stall that inflates them.
 
-A round that was sent too soon can be recalled, which puts its cups back in the stock. But if any
+A round that was sent too soon can be *recalled*, which puts its cups back in the stock. But if any
 stocktake was entered after it was sent, even one that found no difference, the recall leaves the stock
 as it is. The reply has the `cups` that the round had sent, and `restocked`, which says whether they went
 back in the stock. **If it's false, take stock again when that round's carts come back.**
 
-The first release (2fa0106) kept no record of stocktakes. So a round that it sent is recalled as though a
-stocktake had followed, with `restocked` false.
+## Billing a week
+The bookkeeper bills each week once, after it's over. A week runs from Monday to Sunday. Cups that were
+lost before their bill aren't on it. They're owed as `chargeable`, and billed when they do arrive sound,
+at the price of the delivery that brought them. Cups that were lost after their bill are owed as `free`.
+
+A delivery that's counted too late for its week goes on the next bill for a later week. One billing takes
+all of its own week's counted deliveries, and **up to a million late ones,** oldest first. Any more wait
+for later bills. The reply's `awaiting_count` is how many deliveries were left for want of a count.
+
+Weeks may be billed in any order, and a skipped week's deliveries wait for their own week's bill. So the
+reply to `POST /bills` has `unbilled_weeks`: the Mondays, oldest first, of the earlier weeks that haven't
+been billed and in which a round sent any cups. It's `[]` if there are none.
 
 ## Settling cups owed without a delivery
 **Chargeable cups can be given up.** A stall declines some, and is then neither sent nor billed for them.
@@ -91,9 +134,8 @@ credited at that price. If any were left at another price for that reason, the r
 `already_billed`. Nothing refunds or charges the difference, so correct a price before its week is billed.
 
 ## Routes
-Send JSON, with a bearer token. `ADMIN_TOKEN` is the office's, and the office may call every route. A
-stall reaches only its own rows. No route replaces or revokes `ADMIN_TOKEN`, so to end it, restart every
-copy with another.
+Send JSON, with a bearer token. The office may call every route, and adds an account and a token for each
+other user. A stall reaches only its own rows.
 
 | Route | Body or query | Also for |
 |-|-|-|
@@ -112,9 +154,9 @@ copy with another.
 | `GET /stalls`, `/stalls/:id`, and its `/pattern`, `/changes`, `/extras` and `/pauses` | | stall, bookkeeper |
 | `GET /order-lines/:date` | For a coming date, or one whose round was sent | stall, bookkeeper |
 | `POST`, `GET /firings` | `cups` that came out sound | |
-| `GET`, `PUT /stock` | `cups` that were counted in the yard | |
+| `GET`, `PUT /stock` | A stocktake, with the `cups` that were counted in the yard | |
 | `POST /rounds` | Today's `date`, and optionally `at_most` cups, to make a firing last | |
-| `DELETE /rounds/:date` | Undoes today's round, if none of it has been counted and its shortages haven't been made up | |
+| `DELETE /rounds/:date` | Recalls today's round, if none of it has been counted and its shortages haven't been made up | |
 | `GET /deliveries` | `?date=`, `?stall_id=`, `?awaits_count=` | everyone |
 | `PUT /deliveries/:date/:stall_id/count` | `sound`, `broken` | carrier |
 | `GET /owed` | Each stall's `free` and `chargeable` cups, the makeup that's `on_the_way`, and its totals `given_up` and `credited` | stall, bookkeeper |
@@ -123,8 +165,9 @@ copy with another.
 | `POST /bills` | `week`, as its Monday's date | bookkeeper |
 | `GET /bills`, `/bills/:id` | `?week=`, `?stall_id=` | stall, bookkeeper |
 
-A list has up to 500 `items`, and a `next` to pass as `?after=`. A refusal has an `error`, and a 409 has
-a `code` too.
+A list's reply has up to 500 `items`, or fewer if you pass a `?limit=` from 1 to 500. Any other limit gets
+400. If there are more items, it also has a `next` to pass as `?after=`. A refusal has an `error`, and a
+409 has a `code` too.
 
 A write that's sent again with the same `Idempotency-Key` header gets the first reply and changes nothing,
 and a different request under that key gets 409 `key_reused`. That lasts **30 days for a credit, a decline
@@ -136,7 +179,19 @@ writes may have to wait while a round is sent or the bills are made, which is a 
 many stalls. A million late deliveries take a minute or so to bill. Bills that take over 15 seconds can
 fail while others are writing. Nothing is then saved, and they can be asked for again.
 
+## Upgrading
+The server brings its database up to date when it starts, by the migrations in src/database.stet.
+- **Stop any build from before the migration `keep_key_longer` before you start a later one,** since it
+  would only keep each `Idempotency-Key` for a day. One from before `add_bill_credit` would also ignore
+  carry-over limits, and leave credits off its bills.
+- `keep_key_longer` gives 30 days to each key that's still saved, whatever its write was.
+- The first release (2fa0106) kept no record of stocktakes. So a round that it sent is recalled as though
+  a stocktake had followed, with `restocked` false.
+
 ## What's proved, and what's tested
+`stet prove` checks the proofs, which cover every input. `stet test --scripts` runs the tests, which only
+cover the cases that they try.
+
 ### Proved
 These are proved of the calculations, whenever those give an answer. Loading the right rows for them and
 saving their answers isn't proved. Nor is which price a delivery has, corrected or not.
@@ -198,19 +253,21 @@ would get 500 and save nothing:
   never changed or removed, and goes on at most one bill, which is its own stall's.
 
 ### Only tested
-- Finding a date's pause, change and extra, and that a change leaves the pattern alone.
-- That a round is given the right stock, orders, patterns, storage and prices, and who gets an odd cup.
-- Whether a stocktake came after a round, and so whether its recall puts the cups back in the stock and
-  says that it did.
-- That a count is given the right caller's role and the right age of its delivery.
-- That a round applies each ordering stall's carry-over limit before it's shared.
-- That a credit is given the stall's deliveries latest first, and goes on the very next bill.
-- Which deliveries a price correction reaches, and that it leaves their counts, the pattern and the cups
-  owed as they were.
-- Choosing a week's deliveries and the late ones, so that all are billed in the end, and what each reply
-  shows.
-- Who may do what, and that stalls are kept apart.
-- Requests that race or are repeated, and how long a key is kept.
+Only the tests show that:
+- A date's pause, change and extra are found, and a change leaves the pattern alone.
+- A round is given the right stock, orders, patterns, storage and prices, and the right stall gets an odd
+  cup.
+- A round applies each ordering stall's carry-over limit before it's shared.
+- A recall knows whether a stocktake came after its round, and so whether to put the cups back in the
+  stock and say that it did.
+- A count is given the right caller's role and the right age of its delivery.
+- A credit is given the stall's deliveries latest first, and goes on the very next bill.
+- A price correction reaches the right deliveries, and leaves their counts, the pattern and the cups owed
+  as they were.
+- A billing chooses its week's deliveries and the late ones, so that all are billed in the end.
+- Each reply shows what it should.
+- Each role can do only what it may, and stalls are kept apart.
+- Requests that race or are repeated have the right effect, and a key is kept for as long as it should be.
 
 | Test | What it does |
 |-|-|
@@ -226,4 +283,4 @@ would get 500 and save nothing:
 | test/busy.py | Sends a round, recalls it and makes the bills for 10,000 stalls, while others keep writing |
 | slow/backlogs.py | Bills backlogs of late counts, of up to 10,000 stalls or ten years. It's run by hand, as its top says |
 
-NOTES.md has the open questions and the smaller rules.
+NOTES.md has the rules that must always hold, and the smaller rules that this page leaves out.
